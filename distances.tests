@@ -1,0 +1,48 @@
+fn check_matrix(take rows: List<List<Int>>) { Distances.matrix(rows).validate() }
+fn check_points(take points: List<List<Int>>) { Distances.points(points).validate() }
+
+test "a matrix gives its own entries" {
+  distances = Distances.matrix([[0, 2, 5], [2, 0, 3], [5, 3, 0]])
+  distances.validate()
+  expect distances.setting_count() == 3
+  expect distances.between(0, 2) == 5 and distances.between(2, 1) == 3
+}
+
+test "points are as far apart as their differences add up to" {
+  distances = Distances.points([[0, 0], [3, -4]])
+  distances.validate()
+  expect distances.setting_count() == 2
+  expect distances.between(0, 1) == 7 and distances.between(1, 0) == 7
+}
+
+test "a matrix that doesn't hold distances is refused" {
+  expect check_matrix([[0, 1], [1]]) fails :wrong_row_size(setting: 1)
+  expect check_matrix([[0, -1], [-1, 0]]) fails :negative(from: 0, to: 1)
+  expect check_matrix([[0, 1], [1, 1]]) fails :not_zero_to_itself(setting: 1)
+  expect check_matrix([[0, 1], [2, 0]]) fails :not_symmetric(from: 0, to: 1)
+}
+
+test "a shortcut is refused wherever it is" {
+  expect check_matrix([[0, 1, 3], [1, 0, 1], [3, 1, 0]]) fails :shortcut(from: 0, via: 1, to: 2)
+  expect check_matrix([[0, 3, 1], [3, 0, 1], [1, 1, 0]]) fails :shortcut(from: 0, via: 2, to: 1)
+  expect check_matrix([[0, 1, 1], [1, 0, 3], [1, 3, 0]]) fails :shortcut(from: 1, via: 0, to: 2)
+}
+
+test "points need the same axes, and distances that fit" {
+  expect check_points([[0, 1], [1]]) fails :wrong_row_size(setting: 1)
+  check_points([[0], [Int.max_value()]])
+  expect check_points([[-1], [Int.max_value()]]) fails :too_far_apart
+  expect check_points([[0, 0], [Int.max_value(), 1]]) fails :too_far_apart
+}
+
+test "whatever is accepted obeys the triangle inequality" (distances: Distances) {
+  distances.validate() catch _ { return }
+  count = distances.setting_count()
+  for a in 0..count {
+    for b in 0..count {
+      for c in 0..count {
+        expect distances.between(a, c) - distances.between(a, b) <= distances.between(b, c)
+      }
+    }
+  }
+}
