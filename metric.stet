@@ -1,0 +1,51 @@
+// One thing that's measured, and what a reading of it says about the settings nearby.
+//
+// The arithmetic is exact. It's done in i128, which holds every result for any Ints.
+
+// Something that's measured in every trial, such as latency.
+pub data Metric {
+  name: Text,
+  // The most that a reading can differ from the true outcome.
+  noise: Int,
+  // The most that the true outcome can change over one unit of distance.
+  slope: Int,
+  // This has no default, since a limit that was forgotten would make every setting look safe.
+  limit: Limit,
+}
+
+// The true outcomes that are safe. One that's exactly at a limit is safe.
+pub type Limit = unlimited | at_most(Int) | at_least(Int) | between(low: Int, high: Int)
+
+// The numbers from low to high, including both.
+pub data Interval { low: i128, high: i128 }
+
+// What the true outcome can be at some distance from where a reading was taken.
+pub fn Metric.outcomes(self, reading: Int, distance: Int) -> Interval {
+  doubt = @noise + @max_change(distance)
+  Interval { low: reading - doubt, high: reading + doubt }
+}
+
+fn Metric.max_change(self, distance: Int) -> i128 { i128(@slope) * distance }
+
+// Whether two readings differ by more than their noise and the distance between them can explain.
+pub fn Metric.is_too_steep(self, a: Int, b: Int, distance: Int) -> Bool {
+  (i128(a) - b).abs() > 2 * i128(@noise) + @max_change(distance)
+}
+
+pub fn Limit.allows_all(self, outcomes: Interval) -> Bool {
+  match self {
+    :unlimited => true
+    :at_most(high) => outcomes.high <= high
+    :at_least(low) => outcomes.low >= low
+    :between(low, high) => outcomes.low >= low and outcomes.high <= high
+  }
+}
+
+pub fn Limit.allows_some(self, outcomes: Interval) -> Bool {
+  match self {
+    :unlimited => true
+    :at_most(high) => outcomes.low <= high
+    :at_least(low) => outcomes.high >= low
+    :between(low, high) => outcomes.high >= low and outcomes.low <= high
+  }
+}
