@@ -1,0 +1,86 @@
+// What the user states before exploring, and what that makes of an observation.
+
+import ./distances { BadDistances, Distances }
+import ./metric { Metric }
+
+// Everything that you state about a system. The explorer is only as safe as this is true.
+pub data Problem {
+  // These also say how many settings there are. Settings are numbered from 0.
+  distances: Distances,
+  // One or more settings that you know to be within every limit.
+  known_safe: List<Int>,
+  metrics: List<Metric>,
+  goal: Goal,
+  // A setting isn't proposed once it has this many observations. More can narrow down noise.
+  trials_per_setting: Int = 1,
+}
+
+// The name of the metric to improve.
+pub type Goal = maximize(Text) | minimize(Text)
+
+// Why a problem was refused.
+pub type BadProblem =
+  | bad_distances(BadDistances)
+  | no_safe_setting
+  | unknown_safe_setting(setting: Int)
+  | negative_bound(metric: Text)
+  | empty_limit(metric: Text)
+  | repeated_metric(metric: Text)
+  | unknown_goal(metric: Text)
+  | no_trials_allowed
+
+pub BadProblem is Shown {
+  fn text(self) -> Text {
+    match self {
+      :bad_distances(reason) => reason.text()
+      :no_safe_setting => "at least one setting has to be known to be safe"
+      :unknown_safe_setting(setting) => "setting {setting} is declared safe, but doesn't exist"
+      :negative_bound(metric) => "the noise and slope of {metric} can't be negative"
+      :empty_limit(metric) => "the lower limit of {metric} is above its upper limit"
+      :repeated_metric(metric) => "two metrics are named {metric}"
+      :unknown_goal(metric) => "the goal names {metric}, which isn't one of the metrics"
+      :no_trials_allowed => "trials_per_setting has to be at least 1"
+    }
+  }
+}
+
+pub fn Problem.validate(self) fails BadProblem {
+  if @trials_per_setting < 1 { fail :no_trials_allowed }
+  if @known_safe.is_empty() { fail :no_safe_setting }
+  if @known_safe.first_where(setting => not @has_setting(setting)) is some(setting) {
+    fail :unknown_safe_setting(setting)
+  }
+
+  for at, metric in @metrics {
+    if metric.noise < 0 or metric.slope < 0 { fail :negative_bound(metric.name) }
+    if metric.limit is :between(low, high) and low > high { fail :empty_limit(metric.name) }
+    if @metrics[..at].any(other => other.name == metric.name) { fail :repeated_metric(metric.name) }
+  }
+
+  @distances.validate() catch reason { fail :bad_distances(reason) }
+}
+
+// The position of the metric that the goal names.
+pub fn Problem.goal_metric(self) -> Size fails BadProblem {
+  name = match @goal {
+    :maximize(named) | :minimize(named) => named
+  }
+
+  @metrics.find_where(metric => metric.name == name) else fail :unknown_goal(name)
+}
+
+pub fn Problem.has_setting(self, setting: Int) -> Bool { 0 <= setting < @distances.setting_count() }
+
+// One trial of a setting, with a reading for each metric, in the order of the problem's metrics.
+pub data Observation { setting: Int, readings: List<Int> }
+
+// Whether this observation alone shows that a setting is within every limit.
+pub fn Problem.vouches(self, observation: Observation, setting: Int) -> Bool {
+  distance = @distances.between(observation.setting, setting)
+  for at, metric in @metrics {
+    outcomes = metric.outcomes(observation.readings[at], distance)
+    if not metric.limit.allows_all(outcomes) { return false }
+  }
+
+  true
+}
