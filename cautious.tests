@@ -1,0 +1,32 @@
+import ./samples { row, seen }
+
+test "the region starts as what was declared, and grows with each observation" {
+  var explorer = Explorer.new(Problem { ..row(9), known_safe: [8, 0] })
+  expect explorer.safe_settings() == [0, 8]
+  expect explorer.evidence(0) == :declared and explorer.evidence(1) is none
+
+  explorer.observe(0, [79, 0])
+  expect explorer.safe_settings() == [0, 1, 2, 8]
+  explorer.observe(2, [69, 0])
+  expect explorer.safe_settings() == [0, 1, 2, 3, 4, 5, 8]
+
+  expect explorer.evidence(0) == :declared
+  expect explorer.evidence(2) == :vouched_by(seen(0, [79, 0]))
+  expect explorer.evidence(3) == :vouched_by(seen(2, [69, 0]))
+  expect explorer.evidence(each(-1, 6, 9)) is none
+  expect explorer.observations() == [seen(0, [79, 0]), seen(2, [69, 0])]
+}
+
+test "a bad problem gives no explorer" {
+  expect Explorer.new(Problem { ..row(3), known_safe: [] }) fails :no_safe_setting
+  expect Explorer.new(Problem { ..row(3), metrics: [] }) fails :unknown_goal("speed")
+}
+
+test "an observation that's refused changes nothing" {
+  var explorer = Explorer.new(row(3))
+  expect explorer.observe(3, [0, 0]) fails :unknown_setting(3)
+  expect explorer.observe(-1, [0, 0]) fails :unknown_setting(-1)
+  expect explorer.observe(0, [0]) fails :wrong_reading_count(2, 1)
+  expect explorer.observe(0, [0, 0, 0]) fails :wrong_reading_count(2, 3)
+  expect explorer == Explorer.new(row(3))
+}

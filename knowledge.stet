@@ -1,0 +1,22 @@
+// A running summary of what's known about one setting, so that no decision has to read the history.
+
+import ./problem { Observation, Problem }
+
+pub data Knowledge {
+  is_declared_safe: Bool,
+  // The position in the history of the first observation that vouches for the setting.
+  voucher: Size? = none,
+}
+
+pub fn Knowledge.new(problem: Problem, setting: Int) -> Knowledge {
+  Knowledge { is_declared_safe: problem.known_safe.has(setting) }
+}
+
+// Takes in the last observation of the history.
+pub fn Knowledge.learn(edit self, problem: Problem, setting: Int, history: [Observation]) {
+  latest = history.size - 1
+  observation = history[latest]
+  if @voucher is none and problem.vouches(observation, setting) { @voucher = latest }
+}
+
+pub fn Knowledge.is_safe(self) -> Bool { @is_declared_safe or @voucher is not none }
