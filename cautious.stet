@@ -3,6 +3,7 @@
 
 pub module
 
+import ./contradiction
 import ./distances
 import ./knowledge { Knowledge }
 import ./metric
@@ -18,6 +19,7 @@ pub type Distances = distances.Distances
 pub type BadDistances = distances.BadDistances
 pub type Metric = metric.Metric
 pub type Limit = metric.Limit
+pub type Contradiction = contradiction.Contradiction
 
 // Why a setting is safe.
 pub type Evidence = declared | vouched_by(Observation)
@@ -43,6 +45,8 @@ pub type Explorer {
   goal_metric: Size,
   history: List<Observation> = [],
   settings: List<Knowledge>,
+  // The first one that was found. After it, nothing is vouched for, proposed or recommended.
+  stopped_by: Contradiction? = none,
 }
 
 export fn Explorer.new(take problem: Problem) -> Explorer fails BadProblem {
@@ -61,18 +65,25 @@ export fn Explorer.observe(edit self, setting: Int, readings: [Int]) fails BadOb
     fail :wrong_reading_count(@problem.metrics.size, readings.size)
   }
 
-  @history.push(Observation { setting, readings })
+  observation = Observation { setting, readings }
+  if @stopped_by is none {
+    @stopped_by = contradiction.find(@problem, @history, observation)
+  }
+
+  @history.push(observation)
   for other in 0..@settings.size { @settings[other].learn(@problem, other, @history) }
 }
 
-// Why a setting is safe, or none if it isn't known to be.
+// Why a setting is safe, or none if it isn't known to be. After a contradiction, no setting is.
 export fn Explorer.evidence(self, setting: Int) -> Evidence? {
+  if @stopped_by is not none { return none }
   known = try @settings.get(setting)
   if known.is_declared_safe { :declared } else { :vouched_by(@history[try known.voucher]) }
 }
 
 // The settings that have evidence, in order.
 export fn Explorer.safe_settings(self) -> List<Int> {
+  if @stopped_by is not none { return [] }
   var safe = List<Int>()
   for setting, known in @settings {
     if known.is_safe() { safe.push(setting) }
@@ -80,6 +91,9 @@ export fn Explorer.safe_settings(self) -> List<Int> {
 
   safe
 }
+
+// What stopped the exploration, if anything has.
+export fn Explorer.contradiction(self) -> Contradiction? { @stopped_by }
 
 // Everything that was observed, oldest first. To resume after a restart, save these and give them
 // to a new explorer.

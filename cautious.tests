@@ -30,3 +30,16 @@ test "an observation that's refused changes nothing" {
   expect explorer.observe(0, [0, 0, 0]) fails :wrong_reading_count(2, 3)
   expect explorer == Explorer.new(row(3))
 }
+
+test "a contradiction withdraws all evidence, and later observations don't undo it" {
+  var explorer = Explorer.new(row(9))
+  explorer.observe(0, [50, 0])
+  expect explorer.contradiction() is none
+
+  explorer.observe(1, [90, 0])
+  explorer.observe(8, [50, 0])
+  explorer.observe(8, [0, 0])
+  expect explorer.contradiction() == :too_steep("heat", seen(0, [50, 0]), seen(1, [90, 0]))
+  expect explorer.safe_settings().is_empty() and explorer.evidence(each(0..9)) is none
+  expect explorer.observations().size == 4
+}

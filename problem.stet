@@ -74,6 +74,10 @@ pub fn Problem.has_setting(self, setting: Int) -> Bool { 0 <= setting < @distanc
 // One trial of a setting, with a reading for each metric, in the order of the problem's metrics.
 pub data Observation { setting: Int, readings: List<Int> }
 
+pub Observation is Shown {
+  fn text(self) -> Text { "setting {@setting} read {@readings}" }
+}
+
 // Whether this observation alone shows that a setting is within every limit.
 pub fn Problem.vouches(self, observation: Observation, setting: Int) -> Bool {
   distance = @distances.between(observation.setting, setting)
