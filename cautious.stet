@@ -24,6 +24,14 @@ pub type Contradiction = contradiction.Contradiction
 // Why a setting is safe.
 pub type Evidence = declared | vouched_by(Observation)
 
+// The setting to use, which has been tried.
+pub data Recommendation {
+  setting: Int,
+  evidence: Evidence,
+  // Where the true outcome of the goal's metric lies.
+  outcome: Interval,
+}
+
 // Why an observation was refused.
 pub type BadObservation =
   | unknown_setting(setting: Int)
@@ -72,6 +80,26 @@ export fn Explorer.observe(edit self, setting: Int, readings: [Int]) fails BadOb
 
   @history.push(observation)
   for other in 0..@settings.size { @settings[other].learn(@problem, other, @history) }
+}
+
+// Of the safe settings that have been tried, the one whose worst case is best. It's none until one
+// has been tried, and after a contradiction.
+export fn Explorer.recommendation(self) -> Recommendation? {
+  goal = @problem.goal
+  var best: Recommendation? = none
+  for setting, known in @settings {
+    if known.trials == 0 { continue }
+    evidence = @evidence(setting) else continue
+    outcome = known.outcomes[@goal_metric]
+    if best is some(leader)
+        and not goal.is_better(goal.worst_case(outcome), goal.worst_case(leader.outcome)) {
+      continue
+    }
+
+    best = Recommendation { setting, evidence, outcome }
+  }
+
+  best
 }
 
 // Why a setting is safe, or none if it isn't known to be. After a contradiction, no setting is.

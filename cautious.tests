@@ -1,4 +1,4 @@
-import ./samples { row, seen }
+import ./samples { heat, row, seen }
 
 test "the region starts as what was declared, and grows with each observation" {
   var explorer = Explorer.new(Problem { ..row(9), known_safe: [8, 0] })
@@ -42,4 +42,43 @@ test "a contradiction withdraws all evidence, and later observations don't undo 
   expect explorer.contradiction() == :too_steep("heat", seen(0, [50, 0]), seen(1, [90, 0]))
   expect explorer.safe_settings().is_empty() and explorer.evidence(each(0..9)) is none
   expect explorer.observations().size == 4
+}
+
+test "the recommendation is the best setting that was tried" {
+  var explorer = Explorer.new(row(9))
+  expect explorer.recommendation() is none
+
+  explorer.observe(0, [50, 10])
+  expect explorer.recommendation()?.setting == 0
+  explorer.observe(2, [50, 18])
+  explorer.observe(4, [50, 12])
+  expect explorer.recommendation() == Recommendation {
+    setting: 2,
+    evidence: :vouched_by(seen(0, [50, 10])),
+    outcome: Interval { low: 18, high: 18 },
+  }
+}
+
+test "a setting that was tried isn't recommended unless it's known to be safe" {
+  var explorer = Explorer.new(row(9))
+  explorer.observe(8, [each(100, 120), 40])
+  expect explorer.recommendation() is none
+  explorer.observe(0, [50, 10])
+  expect explorer.recommendation()?.setting == 0
+}
+
+test "settings are compared by their worst cases, which repeated trials narrow" {
+  noisy = Metric { ..heat, noise: 5 }
+  var explorer = Explorer.new(Problem { ..row(3, [noisy]), goal: :minimize("heat") })
+  explorer.observe(0, [50])
+  explorer.observe(1, [57])
+  expect explorer.recommendation()?.outcome == Interval { low: 45, high: 55 }
+  explorer.observe(1, [49])
+  expect explorer.recommendation()?.outcome == Interval { low: 52, high: 54 }
+}
+
+test "a tie goes to the setting with the lower number" {
+  var explorer = Explorer.new(row(9))
+  for setting in [2, 1, 3] { explorer.observe(setting, [50, 10]) }
+  expect explorer.recommendation()?.setting == 1
 }

@@ -1,15 +1,22 @@
 // A running summary of what's known about one setting, so that no decision has to read the history.
 
+import ./metric { Interval, unknown }
 import ./problem { Observation, Problem }
 
 pub data Knowledge {
   is_declared_safe: Bool,
   // The position in the history of the first observation that vouches for the setting.
   voucher: Size? = none,
+  trials: Size = 0,
+  // For each metric, the true outcomes that agree with every observation.
+  outcomes: List<Interval>,
 }
 
 pub fn Knowledge.new(problem: Problem, setting: Int) -> Knowledge {
-  Knowledge { is_declared_safe: problem.known_safe.has(setting) }
+  Knowledge {
+    is_declared_safe: problem.known_safe.has(setting),
+    outcomes: List.filled(problem.metrics.size, unknown),
+  }
 }
 
 // Takes in the last observation of the history.
@@ -17,6 +24,12 @@ pub fn Knowledge.learn(edit self, problem: Problem, setting: Int, history: [Obse
   latest = history.size - 1
   observation = history[latest]
   if @voucher is none and problem.vouches(observation, setting) { @voucher = latest }
+  if observation.setting == setting { @trials += 1 }
+
+  distance = problem.distances.between(observation.setting, setting)
+  for at, metric in problem.metrics {
+    @outcomes[at] = @outcomes[at].overlap(metric.outcomes(observation.readings[at], distance))
+  }
 }
 
 pub fn Knowledge.is_safe(self) -> Bool { @is_declared_safe or @voucher is not none }

@@ -19,6 +19,13 @@ pub type Limit = unlimited | at_most(Int) | at_least(Int) | between(low: Int, hi
 // The numbers from low to high, including both.
 pub data Interval { low: i128, high: i128 }
 
+// This is wider than what any reading leaves possible.
+pub const unknown = Interval { low: i128.min_value(), high: i128.max_value() }
+
+pub fn Interval.overlap(self, other: Interval) -> Interval {
+  Interval { low: max(@low, other.low), high: min(@high, other.high) }
+}
+
 // What the true outcome can be at some distance from where a reading was taken.
 pub fn Metric.outcomes(self, reading: Int, distance: Int) -> Interval {
   doubt = @noise + @max_change(distance)

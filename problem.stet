@@ -1,7 +1,7 @@
 // What the user states before exploring, and what that makes of an observation.
 
 import ./distances { BadDistances, Distances }
-import ./metric { Metric }
+import ./metric { Interval, Metric }
 
 // Everything that you state about a system. The explorer is only as safe as this is true.
 pub data Problem {
@@ -17,6 +17,20 @@ pub data Problem {
 
 // The name of the metric to improve.
 pub type Goal = maximize(Text) | minimize(Text)
+
+pub fn Goal.is_better(self, outcome: i128, than: i128) -> Bool {
+  match self {
+    :maximize(_) => outcome > than
+    :minimize(_) => outcome < than
+  }
+}
+
+pub fn Goal.worst_case(self, outcomes: Interval) -> i128 {
+  match self {
+    :maximize(_) => outcomes.low
+    :minimize(_) => outcomes.high
+  }
+}
 
 // Why a problem was refused.
 pub type BadProblem =
