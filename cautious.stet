@@ -21,6 +21,23 @@ pub type Metric = metric.Metric
 pub type Limit = metric.Limit
 pub type Contradiction = contradiction.Contradiction
 
+// What to do next.
+pub type Step =
+  | trial(Proposal)
+  // No trial is left that could improve on the recommendation or enlarge the safe region.
+  | finished(Recommendation)
+  // The problem isn't true of this system, so nothing more can be vouched for.
+  | stopped(Contradiction)
+
+// A setting that's safe to try.
+pub data Proposal { setting: Int, purpose: Purpose, evidence: Evidence }
+
+pub type Purpose =
+  // The setting may be better than the recommendation, or there's no recommendation yet.
+  | improve
+  // It can't be better, but its readings may vouch for the target, which isn't known to be safe.
+  | expand(target: Int)
+
 // Why a setting is safe.
 pub type Evidence = declared | vouched_by(Observation)
 
@@ -82,6 +99,23 @@ export fn Explorer.observe(edit self, setting: Int, readings: [Int]) fails BadOb
   for other in 0..@settings.size { @settings[other].learn(@problem, other, @history) }
 }
 
+// What to do next. The answer stays the same until something is observed.
+export fn Explorer.next(self) -> Step {
+  if @stopped_by is some(reason) { return :stopped(reason) }
+  best = @recommendation() else return @propose(@problem.known_safe[0], :improve)
+
+  candidates = @candidates()
+  for setting in candidates {
+    if @could_improve(setting, best) { return @propose(setting, :improve) }
+  }
+
+  for setting in candidates {
+    if @target_from(setting) is some(target) { return @propose(setting, :expand(target)) }
+  }
+
+  :finished(best)
+}
+
 // Of the safe settings that have been tried, the one whose worst case is best. It's none until one
 // has been tried, and after a contradiction.
 export fn Explorer.recommendation(self) -> Recommendation? {
@@ -126,3 +160,38 @@ export fn Explorer.contradiction(self) -> Contradiction? { @stopped_by }
 // Everything that was observed, oldest first. To resume after a restart, save these and give them
 // to a new explorer.
 export fn Explorer.observations(self) -> List<Observation> { @history }
+
+fn Explorer.propose(self, setting: Int, purpose: Purpose) -> Step {
+  evidence = @evidence(setting) else panic("only safe settings are proposed")
+  :trial(Proposal { setting, purpose, evidence })
+}
+
+// The safe settings that have trials left, in order of their best cases, from the best down.
+fn Explorer.candidates(self) -> List<Int> {
+  var candidates = @safe_settings()
+  candidates.retain(setting => @settings[setting].trials < @problem.trials_per_setting)
+  candidates.sort_with((a, b) => @problem.goal.is_better(@best_case(a), @best_case(b)))
+  candidates
+}
+
+fn Explorer.best_case(self, setting: Int) -> i128 {
+  @problem.goal.best_case(@settings[setting].outcomes[@goal_metric])
+}
+
+fn Explorer.could_improve(self, setting: Int, best: Recommendation) -> Bool {
+  goal = @problem.goal
+  can_differ = @problem.metrics[@goal_metric].slope > 0
+    and @problem.distances.between(best.setting, setting) > 0
+  can_differ and goal.is_better(@best_case(setting), goal.worst_case(best.outcome))
+}
+
+// A setting outside the safe region that a trial of this one could vouch for.
+fn Explorer.target_from(self, setting: Int) -> Int? {
+  for target, known in @settings {
+    if known.is_safe() { continue }
+    distance = @problem.distances.between(setting, target)
+    if @settings[setting].could_vouch(@problem, distance) { return target }
+  }
+
+  none
+}

@@ -1,4 +1,4 @@
-import ./samples { heat, row, seen }
+import ./samples { heat, row, seen, speed }
 
 test "the region starts as what was declared, and grows with each observation" {
   var explorer = Explorer.new(Problem { ..row(9), known_safe: [8, 0] })
@@ -81,4 +81,57 @@ test "a tie goes to the setting with the lower number" {
   var explorer = Explorer.new(row(9))
   for setting in [2, 1, 3] { explorer.observe(setting, [50, 10]) }
   expect explorer.recommendation()?.setting == 1
+}
+
+fn trial(setting: Int, purpose: Purpose, take evidence: Evidence) -> Step {
+  :trial(Proposal { setting, purpose, evidence })
+}
+
+test "the first trial is of the first setting that was declared safe" {
+  explorer = Explorer.new(Problem { ..row(9), known_safe: [5, 2] })
+  expect explorer.next() == trial(5, :improve, :declared)
+}
+
+test "the safe setting with the best best case is proposed, with what vouches for it" {
+  var explorer = Explorer.new(row(9))
+  explorer.observe(0, [69, 10])
+  expect explorer.next() == trial(3, :improve, :vouched_by(seen(0, [69, 10])))
+}
+
+test "a setting that can't be better is tried if it could enlarge the region" {
+  var explorer = Explorer.new(row(9))
+  explorer.observe(0, [79, 50])
+  explorer.observe(2, [85, 40])
+  expect explorer.next() == trial(3, :expand(4), :vouched_by(seen(2, [85, 40])))
+
+  explorer.observe(3, [95, 40])
+  expect explorer.next() is :finished(Recommendation { setting: 0, .. })
+}
+
+test "a setting that has to be as good as the recommendation is no improvement" {
+  noisy = Metric { ..speed, noise: 3 }
+  flat = row(2, [Metric { ..noisy, slope: 0 }])
+  twins = Problem { ..row(2, [noisy]), distances: :points([[7], [7]]) }
+  var explorer = Explorer.new(each(flat, twins))
+  explorer.observe(0, [10])
+  expect explorer.next() is :finished(_)
+}
+
+test "a setting is tried again only while it has trials left" {
+  trials_per_setting = each(1, 3)
+  var explorer = Explorer.new(Problem { ..row(2), trials_per_setting })
+  explorer.observe(0, [90, 0])
+  for _ in 1..trials_per_setting {
+    expect explorer.next() == trial(0, :expand(1), :declared)
+    explorer.observe(0, [90, 0])
+  }
+
+  expect explorer.next() is :finished(_)
+}
+
+test "nothing is proposed or recommended after a contradiction" {
+  var explorer = Explorer.new(row(9))
+  explorer.observe(0, [102, 0])
+  expect explorer.next() == :stopped(:not_safe("heat", 0, seen(0, [102, 0])))
+  expect explorer.recommendation() is none
 }

@@ -33,3 +33,12 @@ pub fn Knowledge.learn(edit self, problem: Problem, setting: Int, history: [Obse
 }
 
 pub fn Knowledge.is_safe(self) -> Bool { @is_declared_safe or @voucher is not none }
+
+// Whether a trial of this setting could vouch for one at this distance.
+pub fn Knowledge.could_vouch(self, problem: Problem, distance: Int) -> Bool {
+  for at, metric in problem.metrics {
+    if not metric.could_vouch(@outcomes[at], distance) { return false }
+  }
+
+  true
+}

@@ -39,6 +39,22 @@ pub fn Metric.is_too_steep(self, a: Int, b: Int, distance: Int) -> Bool {
   (i128(a) - b).abs() > 2 * i128(@noise) + @max_change(distance)
 }
 
+// Whether a setting with these possible outcomes could give a reading that shows a setting at this
+// distance to be within the limit. At best the noise leans to the safe side, and cancels the
+// allowance that's made for it.
+pub fn Metric.could_vouch(self, outcomes: Interval, distance: Int) -> Bool {
+  change = @max_change(distance)
+  match @limit {
+    :unlimited => true
+    :at_most(high) => outcomes.low <= high - change
+    :at_least(low) => outcomes.high >= low + change
+    :between(low, high) => {
+      has_room = low + change + @noise <= high - change - @noise
+      has_room and outcomes.low <= high - change and outcomes.high >= low + change
+    }
+  }
+}
+
 pub fn Limit.allows_all(self, outcomes: Interval) -> Bool {
   match self {
     :unlimited => true

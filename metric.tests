@@ -35,3 +35,19 @@ test "an outcome that's exactly at a lower limit is safe" {
 test "without a limit, everything is safe" (outcomes: Interval) {
   expect Limit.unlimited.allows_all(outcomes) and Limit.unlimited.allows_some(outcomes)
 }
+
+test "a trial could vouch exactly when one of its possible readings would" {
+  limit = each(Limit.unlimited, Limit.at_most(3), Limit.at_least(-3), Limit.between(-3, 4))
+  metric = Metric { ..latency, noise: each(0..=4), slope: each(0..=2), limit }
+  distance = each(0..=3)
+  for low in -8..=8 {
+    for high in low..=8 {
+      var would = false
+      for reading in low - metric.noise..=high + metric.noise {
+        if limit.allows_all(metric.outcomes(reading, distance)) { would = true }
+      }
+
+      expect metric.could_vouch(interval(low, high), distance) == would
+    }
+  }
+}

@@ -25,6 +25,13 @@ pub fn Goal.is_better(self, outcome: i128, than: i128) -> Bool {
   }
 }
 
+pub fn Goal.best_case(self, outcomes: Interval) -> i128 {
+  match self {
+    :maximize(_) => outcomes.high
+    :minimize(_) => outcomes.low
+  }
+}
+
 pub fn Goal.worst_case(self, outcomes: Interval) -> i128 {
   match self {
     :maximize(_) => outcomes.low
