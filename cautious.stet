@@ -5,7 +5,7 @@ pub module
 
 import ./contradiction
 import ./distances
-import ./knowledge { Knowledge }
+import ./knowledge { Knowledge, advance_targets }
 import ./metric
 import ./problem
 
@@ -70,6 +70,9 @@ pub type Explorer {
   goal_metric: Size,
   history: List<Observation> = [],
   settings: List<Knowledge>,
+  // For each safe setting, the first one outside the region that a trial of it could vouch for, or
+  // the number of settings if there's none.
+  targets: List<Size>,
   // The first one that was found. After it, nothing is vouched for, proposed or recommended.
   stopped_by: Contradiction? = none,
 }
@@ -79,7 +82,7 @@ export fn Explorer.new(take problem: Problem) -> Explorer fails BadProblem {
   goal_metric = problem.goal_metric()
   count = problem.distances.setting_count()
   settings = List.filled_by(count, setting => Knowledge.new(problem, setting))
-  Explorer { problem, goal_metric, settings }
+  Explorer { problem, goal_metric, settings, targets: List.filled(count, 0) }
 }
 
 // Records a trial, with a reading for each metric in the problem's order. The setting needn't have
@@ -97,6 +100,7 @@ export fn Explorer.observe(edit self, setting: Int, readings: [Int]) fails BadOb
 
   @history.push(observation)
   for other in 0..@settings.size { @settings[other].learn(@problem, other, @history) }
+  advance_targets(edit @targets, @problem, @settings)
 }
 
 // What to do next. The answer stays the same until something is observed.
@@ -104,13 +108,12 @@ export fn Explorer.next(self) -> Step {
   if @stopped_by is some(reason) { return :stopped(reason) }
   best = @recommendation() else return @propose(@problem.known_safe[0], :improve)
 
-  candidates = @candidates()
-  for setting in candidates {
-    if @could_improve(setting, best) { return @propose(setting, :improve) }
+  if @most_promising(setting => @could_improve(setting, best)) is some(setting) {
+    return @propose(setting, :improve)
   }
 
-  for setting in candidates {
-    if @target_from(setting) is some(target) { return @propose(setting, :expand(target)) }
+  if @most_promising(setting => @targets[setting] < @settings.size) is some(setting) {
+    return @propose(setting, :expand(@targets[setting]))
   }
 
   :finished(best)
@@ -166,12 +169,26 @@ fn Explorer.propose(self, setting: Int, purpose: Purpose) -> Step {
   :trial(Proposal { setting, purpose, evidence })
 }
 
-// The safe settings that have trials left, in order of their best cases, from the best down.
-fn Explorer.candidates(self) -> List<Int> {
-  var candidates = @safe_settings()
-  candidates.retain(setting => @settings[setting].trials < @problem.trials_per_setting)
-  candidates.sort_with((a, b) => @problem.goal.is_better(@best_case(a), @best_case(b)))
-  candidates
+// Of the available settings that are useful, the first one whose best case is best.
+fn Explorer.most_promising(self, is_useful: pure fn(Int) -> Bool) -> Int? {
+  var leader: Int? = none
+  for setting in 0..@settings.size {
+    if not @is_available(setting) or not is_useful(setting) { continue }
+    if leader is some(ahead)
+        and not @problem.goal.is_better(@best_case(setting), @best_case(ahead)) {
+      continue
+    }
+
+    leader = setting
+  }
+
+  leader
+}
+
+// Whether a setting is safe, and has trials left.
+fn Explorer.is_available(self, setting: Int) -> Bool {
+  known = @settings[setting]
+  known.is_safe() and known.trials < @problem.trials_per_setting
 }
 
 fn Explorer.best_case(self, setting: Int) -> i128 {
@@ -183,15 +200,4 @@ fn Explorer.could_improve(self, setting: Int, best: Recommendation) -> Bool {
   can_differ = @problem.metrics[@goal_metric].slope > 0
     and @problem.distances.between(best.setting, setting) > 0
   can_differ and goal.is_better(@best_case(setting), goal.worst_case(best.outcome))
-}
-
-// A setting outside the safe region that a trial of this one could vouch for.
-fn Explorer.target_from(self, setting: Int) -> Int? {
-  for target, known in @settings {
-    if known.is_safe() { continue }
-    distance = @problem.distances.between(setting, target)
-    if @settings[setting].could_vouch(@problem, distance) { return target }
-  }
-
-  none
 }

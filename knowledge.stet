@@ -35,10 +35,31 @@ pub fn Knowledge.learn(edit self, problem: Problem, setting: Int, history: [Obse
 pub fn Knowledge.is_safe(self) -> Bool { @is_declared_safe or @voucher is not none }
 
 // Whether a trial of this setting could vouch for one at this distance.
-pub fn Knowledge.could_vouch(self, problem: Problem, distance: Int) -> Bool {
+fn Knowledge.could_vouch(self, problem: Problem, distance: Int) -> Bool {
   for at, metric in problem.metrics {
     if not metric.could_vouch(@outcomes[at], distance) { return false }
   }
 
   true
+}
+
+// Moves each safe setting's target on to the first setting that a trial of it could add to the safe
+// region, or to the end. The region only grows and outcomes only narrow, so a target that's been
+// passed never needs a second look, and a whole exploration passes each pair of settings just once.
+pub fn advance_targets(edit targets: [Size], problem: Problem, settings: [Knowledge]) {
+  for setting, known in settings {
+    if known.is_safe() {
+      targets[setting] = next_target(problem, settings, setting, targets[setting])
+    }
+  }
+}
+
+fn next_target(problem: Problem, settings: [Knowledge], setting: Int, start: Size) -> Size {
+  for target in start..settings.size {
+    if settings[target].is_safe() { continue }
+    distance = problem.distances.between(setting, target)
+    if settings[setting].could_vouch(problem, distance) { return target }
+  }
+
+  settings.size
 }
