@@ -6,10 +6,9 @@ pub module
 import ./contradiction
 import ./distances
 import ./knowledge { Knowledge, advance_targets }
+import ./meaning { is_in_region, shows_safe }
 import ./metric
 import ./problem
-
-pub type Interval = metric.Interval
 
 pub type Problem = problem.Problem
 pub type Goal = problem.Goal
@@ -19,6 +18,7 @@ pub type Distances = distances.Distances
 pub type BadDistances = distances.BadDistances
 pub type Metric = metric.Metric
 pub type Limit = metric.Limit
+pub type Interval = metric.Interval
 pub type Contradiction = contradiction.Contradiction
 
 // What to do next.
@@ -66,7 +66,7 @@ pub BadObservation is Shown {
 
 // One exploration. It only gives advice: you apply each setting, and report what you measured.
 pub type Explorer {
-  problem: Problem,
+  pub readonly problem: Problem,
   goal_metric: Size,
   history: List<Observation> = [],
   settings: List<Knowledge>,
@@ -76,8 +76,12 @@ pub type Explorer {
   // The first one that was found. After it, nothing is vouched for, proposed or recommended.
   stopped_by: Contradiction? = none,
 }
+  claim @settings.size == @problem.distances.setting_count()
+  claim every setting, known in @settings { known.has_evidence_of(@problem, setting, @history) }
 
 export fn Explorer.new(take problem: Problem) -> Explorer fails BadProblem {
+  claim if succeeds { result.problem == old problem and result.history.is_empty() }
+
   problem.validate()
   goal_metric = problem.goal_metric()
   count = problem.distances.setting_count()
@@ -88,6 +92,14 @@ export fn Explorer.new(take problem: Problem) -> Explorer fails BadProblem {
 // Records a trial, with a reading for each metric in the problem's order. The setting needn't have
 // been proposed, so this also loads earlier results.
 export fn Explorer.observe(edit self, setting: Int, readings: [Int]) fails BadObservation {
+  claim succeeds == (0 <= setting < @settings.size and readings.size == @problem.metrics.size)
+  claim if succeeds {
+    @history == old @history + [Observation { setting, readings }]
+  }
+
+  claim if fails { identical(self, old self) }
+  claim @problem == old @problem
+
   if not @problem.has_setting(setting) { fail :unknown_setting(setting) }
   if readings.size != @problem.metrics.size {
     fail :wrong_reading_count(@problem.metrics.size, readings.size)
@@ -105,6 +117,8 @@ export fn Explorer.observe(edit self, setting: Int, readings: [Int]) fails BadOb
 
 // What to do next. The answer stays the same until something is observed.
 export fn Explorer.next(self) -> Step {
+  claim if result is :trial(proposal) { @supports(proposal.evidence, proposal.setting) }
+
   if @stopped_by is some(reason) { return :stopped(reason) }
   best = @recommendation() else return @propose(@problem.known_safe[0], :improve)
 
@@ -141,6 +155,9 @@ export fn Explorer.recommendation(self) -> Recommendation? {
 
 // Why a setting is safe, or none if it isn't known to be. After a contradiction, no setting is.
 export fn Explorer.evidence(self, setting: Int) -> Evidence? {
+  claim if result is some(evidence) { @supports(evidence, setting) }
+  claim (result is not none) == @is_known_safe(setting)
+
   if @stopped_by is not none { return none }
   known = try @settings.get(setting)
   if known.is_declared_safe { :declared } else { :vouched_by(@history[try known.voucher]) }
@@ -148,6 +165,8 @@ export fn Explorer.evidence(self, setting: Int) -> Evidence? {
 
 // The settings that have evidence, in order.
 export fn Explorer.safe_settings(self) -> List<Int> {
+  claim every setting: Int { result.has(setting) == @is_known_safe(setting) }
+
   if @stopped_by is not none { return [] }
   var safe = List<Int>()
   for setting, known in @settings {
@@ -200,4 +219,19 @@ fn Explorer.could_improve(self, setting: Int, best: Recommendation) -> Bool {
   can_differ = @problem.metrics[@goal_metric].slope > 0
     and @problem.distances.between(best.setting, setting) > 0
   can_differ and goal.is_better(@best_case(setting), goal.worst_case(best.outcome))
+}
+
+// The claims above are written in these terms, and those of meaning.stet.
+
+pub spec fn Explorer.is_known_safe(self, setting: Int) -> Bool {
+  @stopped_by is none
+    and 0 <= setting < @settings.size
+    and is_in_region(@problem, @history, setting)
+}
+
+pub spec fn Explorer.supports(self, evidence: Evidence, setting: Int) -> Bool {
+  @is_known_safe(setting) and match evidence {
+    :declared => @problem.known_safe.has(setting)
+    :vouched_by(seen) => @history.has(seen) and shows_safe(@problem, seen, setting)
+  }
 }

@@ -1,5 +1,7 @@
 // The settings, which are numbered from 0, and how far apart they are.
 
+import ./meaning { distance_of, gap }
+
 pub type Distances =
   // A row for each setting, with its distance to every setting.
   | matrix(List<List<Int>>)
@@ -39,6 +41,8 @@ pub fn Distances.setting_count(self) -> Size {
 
 // The distances have to have passed `validate`.
 pub fn Distances.between(self, from: Int, to: Int) -> Int {
+  claim result == distance_of(self, from, to)
+
   match self {
     :matrix(rows) => rows[from][to]
     :points(points) => manhattan(points[from], points[to])
@@ -46,6 +50,8 @@ pub fn Distances.between(self, from: Int, to: Int) -> Int {
 }
 
 fn manhattan(a: [Int], b: [Int]) -> Int {
+  claim result == gap(a, b, a.size)
+
   var total = 0
   for axis, coordinate in a { total += (coordinate - b[axis]).abs() }
   total

@@ -1,5 +1,6 @@
 // A running summary of what's known about one setting, so that no decision has to read the history.
 
+import ./meaning { shows_safe }
 import ./metric { Interval, unknown }
 import ./problem { Observation, Problem }
 
@@ -21,6 +22,13 @@ pub fn Knowledge.new(problem: Problem, setting: Int) -> Knowledge {
 
 // Takes in the last observation of the history.
 pub fn Knowledge.learn(edit self, problem: Problem, setting: Int, history: [Observation]) {
+  require not history.is_empty()
+  spec earlier = history[..history.size - 1]
+
+  claim if (old self).has_evidence_of(problem, setting, earlier) {
+    @has_evidence_of(problem, setting, history)
+  }
+
   latest = history.size - 1
   observation = history[latest]
   if @voucher is none and problem.vouches(observation, setting) { @voucher = latest }
@@ -62,4 +70,17 @@ fn next_target(problem: Problem, settings: [Knowledge], setting: Int, start: Siz
   }
 
   settings.size
+}
+
+// Whether this rightly says why the setting is safe, or that nothing shows it to be.
+pub spec fn Knowledge.has_evidence_of(
+  self,
+  problem: Problem,
+  setting: Int,
+  history: [Observation],
+) -> Bool {
+  @is_declared_safe == problem.known_safe.has(setting) and match @voucher {
+    some(at) => at < history.size and shows_safe(problem, history[at], setting)
+    none => every seen in history { not shows_safe(problem, seen, setting) }
+  }
 }

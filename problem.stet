@@ -1,6 +1,7 @@
 // What the user states before exploring, and what that makes of an observation.
 
 import ./distances { BadDistances, Distances }
+import ./meaning { shows_safe }
 import ./metric { Interval, Metric }
 
 // Everything that you state about a system. The explorer is only as safe as this is true.
@@ -101,6 +102,8 @@ pub Observation is Shown {
 
 // Whether this observation alone shows that a setting is within every limit.
 pub fn Problem.vouches(self, observation: Observation, setting: Int) -> Bool {
+  claim result == shows_safe(self, observation, setting)
+
   distance = @distances.between(observation.setting, setting)
   for at, metric in @metrics {
     outcomes = metric.outcomes(observation.readings[at], distance)

@@ -1,0 +1,73 @@
+// What the claims' words mean. These are never compiled, and call none of the code that they judge.
+//
+// A spec has to have a value for every input, so a position that's out of range gives 0 here. The
+// explorer refuses such input.
+
+import ./distances { Distances }
+import ./metric { Limit }
+import ./problem { Observation, Problem }
+
+pub spec fn item(numbers: [Int], at: Int) -> Int { numbers.get(at) else 0 }
+
+pub spec fn distance_of(distances: Distances, from: Int, to: Int) -> Int {
+  match distances {
+    :matrix(rows) => if rows.get(from) is some(row) { item(row, to) } else { 0 }
+    :points(points) => if points.get(from) is some(a) and points.get(to) is some(b) {
+      gap(a, b, a.size)
+    } else {
+      0
+    }
+  }
+}
+
+// The distance between two points along their first few axes.
+pub spec fn gap(a: [Int], b: [Int], axes: Int) -> Int {
+  range_list(0, axes).sum(axis => (item(a, axis) - item(b, axis)).abs())
+}
+
+pub spec fn noise_of(problem: Problem, metric: Int) -> Int {
+  problem.metrics.get(metric)?.noise else 0
+}
+
+// The most that a metric's true outcome can differ between two settings.
+pub spec fn change(problem: Problem, metric: Int, from: Int, to: Int) -> Int {
+  (problem.metrics.get(metric)?.slope else 0) * distance_of(problem.distances, from, to)
+}
+
+// The lowest and the highest that one observation lets a setting's true outcome be.
+pub spec fn lowest(problem: Problem, metric: Int, seen: Observation, setting: Int) -> Int {
+  item(seen.readings, metric)
+    - noise_of(problem, metric)
+    - change(problem, metric, seen.setting, setting)
+}
+
+pub spec fn highest(problem: Problem, metric: Int, seen: Observation, setting: Int) -> Int {
+  item(seen.readings, metric)
+    + noise_of(problem, metric)
+    + change(problem, metric, seen.setting, setting)
+}
+
+pub spec fn is_too_low(outcome: Int, limit: Limit) -> Bool {
+  match limit {
+    :at_least(low) | :between(low, _) => outcome < low
+    else => false
+  }
+}
+
+pub spec fn is_too_high(outcome: Int, limit: Limit) -> Bool {
+  match limit {
+    :at_most(high) | :between(_, high) => outcome > high
+    else => false
+  }
+}
+
+pub spec fn shows_safe(problem: Problem, seen: Observation, setting: Int) -> Bool {
+  every at, metric in problem.metrics {
+    not is_too_low(lowest(problem, at, seen, setting), metric.limit)
+      and not is_too_high(highest(problem, at, seen, setting), metric.limit)
+  }
+}
+
+pub spec fn is_in_region(problem: Problem, history: [Observation], setting: Int) -> Bool {
+  problem.known_safe.has(setting) or any seen in history { shows_safe(problem, seen, setting) }
+}
