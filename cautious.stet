@@ -6,7 +6,7 @@ pub module
 import ./contradiction
 import ./distances
 import ./knowledge { Knowledge, advance_targets }
-import ./meaning { is_in_region, shows_safe }
+import ./meaning { is_consistent, is_in_region, shows_safe }
 import ./metric
 import ./problem
 
@@ -78,6 +78,8 @@ pub type Explorer {
 }
   claim @settings.size == @problem.distances.setting_count()
   claim every setting, known in @settings { known.has_evidence_of(@problem, setting, @history) }
+  claim (@stopped_by is none) == is_consistent(@problem, @history)
+  claim if @stopped_by is some(reason) { reason.is_real(@problem, @history) }
 
 export fn Explorer.new(take problem: Problem) -> Explorer fails BadProblem {
   claim if succeeds { result.problem == old problem and result.history.is_empty() }
@@ -99,6 +101,7 @@ export fn Explorer.observe(edit self, setting: Int, readings: [Int]) fails BadOb
 
   claim if fails { identical(self, old self) }
   claim @problem == old @problem
+  claim if old @stopped_by is not none { @stopped_by == old @stopped_by }
 
   if not @problem.has_setting(setting) { fail :unknown_setting(setting) }
   if readings.size != @problem.metrics.size {
@@ -118,6 +121,8 @@ export fn Explorer.observe(edit self, setting: Int, readings: [Int]) fails BadOb
 // What to do next. The answer stays the same until something is observed.
 export fn Explorer.next(self) -> Step {
   claim if result is :trial(proposal) { @supports(proposal.evidence, proposal.setting) }
+  claim (result is :stopped(_)) == not is_consistent(@problem, @history)
+  claim if result is :stopped(reason) { reason.is_real(@problem, @history) }
 
   if @stopped_by is some(reason) { return :stopped(reason) }
   best = @recommendation() else return @propose(@problem.known_safe[0], :improve)

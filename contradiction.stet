@@ -1,5 +1,6 @@
 // Finds observations that can't be true if the problem is.
 
+import ./meaning { disagree, fits, shows_unsafe }
 import ./problem { Observation, Problem }
 
 // A pair of facts that can't both be true within the bounds of the metric that's named.
@@ -22,6 +23,9 @@ pub Contradiction is Shown {
 
 // What a new observation contradicts: the oldest observation that it can, or else a declaration.
 pub fn find(problem: Problem, history: [Observation], later: Observation) -> Contradiction? {
+  claim (result is none) == fits(problem, history, later)
+  claim if result is some(found) { found.is_real(problem, history + [later]) }
+
   for earlier in history {
     if too_steep_metric(problem, earlier, later) is some(at) {
       return :too_steep(problem.metrics[at].name, earlier, later)
@@ -38,6 +42,11 @@ pub fn find(problem: Problem, history: [Observation], later: Observation) -> Con
 }
 
 fn too_steep_metric(problem: Problem, a: Observation, b: Observation) -> Size? {
+  claim match result {
+    some(at) => at < problem.metrics.size and disagree(problem, at, a, b)
+    none => every at in 0..problem.metrics.size { not disagree(problem, at, a, b) }
+  }
+
   distance = problem.distances.between(a.setting, b.setting)
   for at, metric in problem.metrics {
     if metric.is_too_steep(a.readings[at], b.readings[at], distance) { return at }
@@ -48,6 +57,13 @@ fn too_steep_metric(problem: Problem, a: Observation, b: Observation) -> Size? {
 
 // A metric that the observation shows to be beyond its limit at a setting, whatever the noise was.
 fn breached_metric(problem: Problem, observation: Observation, setting: Int) -> Size? {
+  claim match result {
+    some(at) => at < problem.metrics.size and shows_unsafe(problem, at, observation, setting)
+    none => every at in 0..problem.metrics.size {
+      not shows_unsafe(problem, at, observation, setting)
+    }
+  }
+
   distance = problem.distances.between(observation.setting, setting)
   for at, metric in problem.metrics {
     outcomes = metric.outcomes(observation.readings[at], distance)
@@ -55,4 +71,20 @@ fn breached_metric(problem: Problem, observation: Observation, setting: Int) -> 
   }
 
   none
+}
+
+// Whether both halves of the pair were given, and they do conflict in the metric that's named.
+pub spec fn Contradiction.is_real(self, problem: Problem, history: [Observation]) -> Bool {
+  match self {
+    :too_steep(name, earlier, later) => history.has(earlier)
+      and history.has(later)
+      and any at, metric in problem.metrics {
+        metric.name == name and disagree(problem, at, earlier, later)
+      }
+    :not_safe(name, declared, seen) => problem.known_safe.has(declared)
+      and history.has(seen)
+      and any at, metric in problem.metrics {
+        metric.name == name and shows_unsafe(problem, at, seen, declared)
+      }
+  }
 }

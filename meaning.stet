@@ -71,3 +71,38 @@ pub spec fn shows_safe(problem: Problem, seen: Observation, setting: Int) -> Boo
 pub spec fn is_in_region(problem: Problem, history: [Observation], setting: Int) -> Bool {
   problem.known_safe.has(setting) or any seen in history { shows_safe(problem, seen, setting) }
 }
+
+// Whether the later reading is further than its noise from all that the earlier one allows.
+pub spec fn disagree(
+  problem: Problem,
+  metric: Int,
+  earlier: Observation,
+  later: Observation,
+) -> Bool {
+  reading = item(later.readings, metric)
+  noise = noise_of(problem, metric)
+  reading + noise < lowest(problem, metric, earlier, later.setting)
+    or reading - noise > highest(problem, metric, earlier, later.setting)
+}
+
+pub spec fn shows_unsafe(problem: Problem, metric: Int, seen: Observation, setting: Int) -> Bool {
+  limit = problem.metrics.get(metric)?.limit else :unlimited
+  is_too_high(lowest(problem, metric, seen, setting), limit)
+    or is_too_low(highest(problem, metric, seen, setting), limit)
+}
+
+// Whether a new observation contradicts neither an earlier one nor a declaration.
+pub spec fn fits(problem: Problem, history: [Observation], later: Observation) -> Bool {
+  every metric in 0..problem.metrics.size {
+    (every earlier in history { not disagree(problem, metric, earlier, later) })
+      and every declared in problem.known_safe {
+        not shows_unsafe(problem, metric, later, declared)
+      }
+  }
+}
+
+pub spec fn is_consistent(problem: Problem, history: [Observation]) -> Bool {
+  latest = history.last() else return true
+  earlier = history[..history.size - 1]
+  is_consistent(problem, earlier) and fits(problem, earlier, latest)
+}
