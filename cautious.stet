@@ -6,7 +6,7 @@ pub module
 import ./contradiction
 import ./distances
 import ./knowledge { Knowledge, advance_targets }
-import ./meaning { is_consistent, is_in_region, shows_safe }
+import ./meaning { ceiling, floor, is_consistent, is_in_region, shows_safe, trials_of }
 import ./metric
 import ./problem
 
@@ -76,8 +76,11 @@ pub type Explorer {
   // The first one that was found. After it, nothing is vouched for, proposed or recommended.
   stopped_by: Contradiction? = none,
 }
+  claim @problem.metrics.get(@goal_metric) is some(named)
+    and (@problem.goal == :maximize(named.name) or @problem.goal == :minimize(named.name))
   claim @settings.size == @problem.distances.setting_count()
   claim every setting, known in @settings { known.has_evidence_of(@problem, setting, @history) }
+  claim every setting, known in @settings { known.has_results_of(@problem, setting, @history) }
   claim (@stopped_by is none) == is_consistent(@problem, @history)
   claim if @stopped_by is some(reason) { reason.is_real(@problem, @history) }
 
@@ -141,6 +144,13 @@ export fn Explorer.next(self) -> Step {
 // Of the safe settings that have been tried, the one whose worst case is best. It's none until one
 // has been tried, and after a contradiction.
 export fn Explorer.recommendation(self) -> Recommendation? {
+  claim if result is some(chosen) { @justifies(chosen) }
+  claim every other in 0..@settings.size {
+    if @is_known_safe(other) and trials_of(@history, other) > 0 {
+      result is some(chosen) and @worst_score(chosen.setting) >= @worst_score(other)
+    }
+  }
+
   goal = @problem.goal
   var best: Recommendation? = none
   for setting, known in @settings {
@@ -238,5 +248,21 @@ pub spec fn Explorer.supports(self, evidence: Evidence, setting: Int) -> Bool {
   @is_known_safe(setting) and match evidence {
     :declared => @problem.known_safe.has(setting)
     :vouched_by(seen) => @history.has(seen) and shows_safe(@problem, seen, setting)
+  }
+}
+
+// Whether the setting was tried and is safe, and its outcome is what the observations give.
+pub spec fn Explorer.justifies(self, chosen: Recommendation) -> Bool {
+  trials_of(@history, chosen.setting) > 0
+    and @supports(chosen.evidence, chosen.setting)
+    and chosen.outcome.low == floor(@problem, @goal_metric, @history, chosen.setting)
+    and chosen.outcome.high == ceiling(@problem, @goal_metric, @history, chosen.setting)
+}
+
+// A score is an outcome of the goal's metric, signed so that more is better.
+pub spec fn Explorer.worst_score(self, setting: Int) -> Int {
+  match @problem.goal {
+    :maximize(_) => floor(@problem, @goal_metric, @history, setting)
+    :minimize(_) => -ceiling(@problem, @goal_metric, @history, setting)
   }
 }

@@ -1,6 +1,6 @@
 // A running summary of what's known about one setting, so that no decision has to read the history.
 
-import ./meaning { shows_safe }
+import ./meaning { ceiling, floor, shows_safe, trials_of }
 import ./metric { Interval, unknown }
 import ./problem { Observation, Problem }
 
@@ -27,6 +27,10 @@ pub fn Knowledge.learn(edit self, problem: Problem, setting: Int, history: [Obse
 
   claim if (old self).has_evidence_of(problem, setting, earlier) {
     @has_evidence_of(problem, setting, history)
+  }
+
+  claim if (old self).has_results_of(problem, setting, earlier) {
+    @has_results_of(problem, setting, history)
   }
 
   latest = history.size - 1
@@ -83,4 +87,19 @@ pub spec fn Knowledge.has_evidence_of(
     some(at) => at < history.size and shows_safe(problem, history[at], setting)
     none => every seen in history { not shows_safe(problem, seen, setting) }
   }
+}
+
+// Whether the count of trials and the outcomes are exactly what the history gives.
+pub spec fn Knowledge.has_results_of(
+  self,
+  problem: Problem,
+  setting: Int,
+  history: [Observation],
+) -> Bool {
+  @trials == trials_of(history, setting)
+    and @outcomes.size == problem.metrics.size
+    and every metric, outcomes in @outcomes {
+      outcomes.low == floor(problem, metric, history, setting)
+        and outcomes.high == ceiling(problem, metric, history, setting)
+    }
 }

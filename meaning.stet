@@ -106,3 +106,20 @@ pub spec fn is_consistent(problem: Problem, history: [Observation]) -> Bool {
   earlier = history[..history.size - 1]
   is_consistent(problem, earlier) and fits(problem, earlier, latest)
 }
+
+pub spec fn trials_of(history: [Observation], setting: Int) -> Int {
+  history.count(seen => seen.setting == setting)
+}
+
+// The lowest and the highest that all the observations together let a setting's true outcome be.
+pub spec fn floor(problem: Problem, metric: Int, history: [Observation], setting: Int) -> Int {
+  latest = history.last() else return i128.min_value()
+  earlier = history[..history.size - 1]
+  max(floor(problem, metric, earlier, setting), lowest(problem, metric, latest, setting))
+}
+
+pub spec fn ceiling(problem: Problem, metric: Int, history: [Observation], setting: Int) -> Int {
+  latest = history.last() else return i128.max_value()
+  earlier = history[..history.size - 1]
+  min(ceiling(problem, metric, earlier, setting), highest(problem, metric, latest, setting))
+}
