@@ -5,8 +5,10 @@ pub module
 
 import ./contradiction
 import ./distances
-import ./knowledge { Knowledge, advance_targets }
-import ./meaning { ceiling, floor, is_consistent, is_in_region, shows_safe, trials_of }
+import ./knowledge { Knowledge, advance_targets, is_next_target, is_target }
+import ./meaning {
+  ceiling, change, floor, is_consistent, is_in_region, may_add, shows_safe, trials_of,
+}
 import ./metric
 import ./problem
 
@@ -78,9 +80,18 @@ pub type Explorer {
 }
   claim @problem.metrics.get(@goal_metric) is some(named)
     and (@problem.goal == :maximize(named.name) or @problem.goal == :minimize(named.name))
+  claim every stated in @problem.metrics { stated.slope >= 0 }
+  claim @problem.trials_per_setting >= 1
   claim @settings.size == @problem.distances.setting_count()
   claim every setting, known in @settings { known.has_evidence_of(@problem, setting, @history) }
   claim every setting, known in @settings { known.has_results_of(@problem, setting, @history) }
+  claim @targets.size == @settings.size and every setting, known in @settings {
+    if known.is_safe() {
+      is_next_target(@problem, @settings, setting, 0, @targets[setting])
+    } else {
+      @targets[setting] == 0
+    }
+  }
   claim (@stopped_by is none) == is_consistent(@problem, @history)
   claim if @stopped_by is some(reason) { reason.is_real(@problem, @history) }
 
@@ -91,7 +102,9 @@ export fn Explorer.new(take problem: Problem) -> Explorer fails BadProblem {
   goal_metric = problem.goal_metric()
   count = problem.distances.setting_count()
   settings = List.filled_by(count, setting => Knowledge.new(problem, setting))
-  Explorer { problem, goal_metric, settings, targets: List.filled(count, 0) }
+  var targets = List.filled(count, Size(0))
+  advance_targets(edit targets, problem, settings)
+  Explorer { problem, goal_metric, settings, targets }
 }
 
 // Records a trial, with a reading for each metric in the problem's order. The setting needn't have
@@ -123,21 +136,18 @@ export fn Explorer.observe(edit self, setting: Int, readings: [Int]) fails BadOb
 
 // What to do next. The answer stays the same until something is observed.
 export fn Explorer.next(self) -> Step {
-  claim if result is :trial(proposal) { @supports(proposal.evidence, proposal.setting) }
   claim (result is :stopped(_)) == not is_consistent(@problem, @history)
-  claim if result is :stopped(reason) { reason.is_real(@problem, @history) }
+  claim match result {
+    :trial(proposal) => @permits(proposal) and @is_useful(proposal, @recommendation())
+    :finished(chosen) =>
+      @recommendation() == chosen and @has_no_improvement(chosen.setting) and @has_no_expansion()
+    :stopped(reason) => reason.is_real(@problem, @history)
+  }
 
   if @stopped_by is some(reason) { return :stopped(reason) }
-  best = @recommendation() else return @propose(@problem.known_safe[0], :improve)
-
-  if @most_promising(setting => @could_improve(setting, best)) is some(setting) {
-    return @propose(setting, :improve)
-  }
-
-  if @most_promising(setting => @targets[setting] < @settings.size) is some(setting) {
-    return @propose(setting, :expand(@targets[setting]))
-  }
-
+  best = @recommendation() else return :trial(@propose(@problem.known_safe[0], :improve))
+  if @improvement(best) is some(proposal) { return :trial(proposal) }
+  if @expansion() is some(proposal) { return :trial(proposal) }
   :finished(best)
 }
 
@@ -198,16 +208,60 @@ export fn Explorer.contradiction(self) -> Contradiction? { @stopped_by }
 // to a new explorer.
 export fn Explorer.observations(self) -> List<Observation> { @history }
 
-fn Explorer.propose(self, setting: Int, purpose: Purpose) -> Step {
-  evidence = @evidence(setting) else panic("only safe settings are proposed")
-  :trial(Proposal { setting, purpose, evidence })
+fn Explorer.improvement(self, best: Recommendation) -> Proposal? {
+  proved require @justifies(best)
+
+  claim match result {
+    some(proposal) => @permits(proposal)
+      and proposal.purpose is :improve
+      and @may_beat(proposal.setting, best.setting)
+    none => @has_no_improvement(best.setting)
+  }
+
+  setting = try @most_promising(other => @could_improve(other, best))
+  @propose(setting, :improve)
 }
 
-// Of the available settings that are useful, the first one whose best case is best.
-fn Explorer.most_promising(self, is_useful: pure fn(Int) -> Bool) -> Int? {
+fn Explorer.expansion(self) -> Proposal? {
+  proved require @stopped_by is none
+
+  claim match result {
+    some(proposal) =>
+      @permits(proposal) and proposal.purpose is :expand(_) and @is_useful(proposal, none)
+    none => @has_no_expansion()
+  }
+
+  prove every from in 0..@settings.size {
+    every to in 0..@settings.size {
+      is_target(@problem, @settings, from, to) == may_add(@problem, @history, from, to)
+    }
+  }
+
+  prove every from in 0..@settings.size {
+    if @may_try(from) { @settings[from].is_safe() }
+  }
+
+  setting = try @most_promising(other => @targets[other] < @settings.size)
+  @propose(setting, :expand(@targets[setting]))
+}
+
+fn Explorer.propose(self, setting: Int, purpose: Purpose) -> Proposal {
+  evidence = @evidence(setting) else panic("only safe settings are proposed")
+  Proposal { setting, purpose, evidence }
+}
+
+// Of the available settings that qualify, the first one whose best case is best.
+fn Explorer.most_promising(self, qualifies: pure fn(Int) -> Bool) -> Int? {
+  proved require @stopped_by is none
+
+  claim match result {
+    some(chosen) => @may_try(chosen) and qualifies(chosen)
+    none => every other in 0..@settings.size { not (@may_try(other) and qualifies(other)) }
+  }
+
   var leader: Int? = none
   for setting in 0..@settings.size {
-    if not @is_available(setting) or not is_useful(setting) { continue }
+    if not @is_available(setting) or not qualifies(setting) { continue }
     if leader is some(ahead)
         and not @problem.goal.is_better(@best_case(setting), @best_case(ahead)) {
       continue
@@ -221,6 +275,8 @@ fn Explorer.most_promising(self, is_useful: pure fn(Int) -> Bool) -> Int? {
 
 // Whether a setting is safe, and has trials left.
 fn Explorer.is_available(self, setting: Int) -> Bool {
+  claim if @stopped_by is none { result == @may_try(setting) }
+
   known = @settings[setting]
   known.is_safe() and known.trials < @problem.trials_per_setting
 }
@@ -230,6 +286,8 @@ fn Explorer.best_case(self, setting: Int) -> i128 {
 }
 
 fn Explorer.could_improve(self, setting: Int, best: Recommendation) -> Bool {
+  claim if @justifies(best) { result == @may_beat(setting, best.setting) }
+
   goal = @problem.goal
   can_differ = @problem.metrics[@goal_metric].slope > 0
     and @problem.distances.between(best.setting, setting) > 0
@@ -264,5 +322,44 @@ pub spec fn Explorer.worst_score(self, setting: Int) -> Int {
   match @problem.goal {
     :maximize(_) => floor(@problem, @goal_metric, @history, setting)
     :minimize(_) => -ceiling(@problem, @goal_metric, @history, setting)
+  }
+}
+
+pub spec fn Explorer.best_score(self, setting: Int) -> Int {
+  match @problem.goal {
+    :maximize(_) => ceiling(@problem, @goal_metric, @history, setting)
+    :minimize(_) => -floor(@problem, @goal_metric, @history, setting)
+  }
+}
+
+pub spec fn Explorer.may_try(self, setting: Int) -> Bool {
+  @is_known_safe(setting) and trials_of(@history, setting) < @problem.trials_per_setting
+}
+
+pub spec fn Explorer.may_beat(self, setting: Int, rival: Int) -> Bool {
+  change(@problem, @goal_metric, rival, setting) > 0 and @best_score(setting) > @worst_score(rival)
+}
+
+pub spec fn Explorer.is_useful(self, proposal: Proposal, best: Recommendation?) -> Bool {
+  match proposal.purpose {
+    :improve => if best is some(rival) { @may_beat(proposal.setting, rival.setting) } else { true }
+    :expand(target) =>
+      0 <= target < @settings.size and may_add(@problem, @history, proposal.setting, target)
+  }
+}
+
+pub spec fn Explorer.permits(self, proposal: Proposal) -> Bool {
+  @supports(proposal.evidence, proposal.setting) and @may_try(proposal.setting)
+}
+
+pub spec fn Explorer.has_no_improvement(self, best: Int) -> Bool {
+  every setting in 0..@settings.size { not (@may_try(setting) and @may_beat(setting, best)) }
+}
+
+pub spec fn Explorer.has_no_expansion(self) -> Bool {
+  every setting in 0..@settings.size {
+    if @may_try(setting) {
+      every target in 0..@settings.size { not may_add(@problem, @history, setting, target) }
+    }
   }
 }

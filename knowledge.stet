@@ -1,6 +1,6 @@
 // A running summary of what's known about one setting, so that no decision has to read the history.
 
-import ./meaning { ceiling, floor, shows_safe, trials_of }
+import ./meaning { ceiling, distance_of, floor, may_clear, shows_safe, trials_of }
 import ./metric { Interval, unknown }
 import ./problem { Observation, Problem }
 
@@ -48,6 +48,8 @@ pub fn Knowledge.is_safe(self) -> Bool { @is_declared_safe or @voucher is not no
 
 // Whether a trial of this setting could vouch for one at this distance.
 fn Knowledge.could_vouch(self, problem: Problem, distance: Int) -> Bool {
+  claim result == @may_vouch(problem, distance)
+
   for at, metric in problem.metrics {
     if not metric.could_vouch(@outcomes[at], distance) { return false }
   }
@@ -59,6 +61,16 @@ fn Knowledge.could_vouch(self, problem: Problem, distance: Int) -> Bool {
 // region, or to the end. The region only grows and outcomes only narrow, so a target that's been
 // passed never needs a second look, and a whole exploration passes each pair of settings just once.
 pub fn advance_targets(edit targets: [Size], problem: Problem, settings: [Knowledge]) {
+  require targets.size == settings.size
+
+  claim every setting, known in settings {
+    if known.is_safe() {
+      is_next_target(problem, settings, setting, (old targets)[setting], targets[setting])
+    } else {
+      targets[setting] == (old targets)[setting]
+    }
+  }
+
   for setting, known in settings {
     if known.is_safe() {
       targets[setting] = next_target(problem, settings, setting, targets[setting])
@@ -67,6 +79,8 @@ pub fn advance_targets(edit targets: [Size], problem: Problem, settings: [Knowle
 }
 
 fn next_target(problem: Problem, settings: [Knowledge], setting: Int, start: Size) -> Size {
+  claim is_next_target(problem, settings, setting, start, result)
+
   for target in start..settings.size {
     if settings[target].is_safe() { continue }
     distance = problem.distances.between(setting, target)
@@ -102,4 +116,30 @@ pub spec fn Knowledge.has_results_of(
       outcomes.low == floor(problem, metric, history, setting)
         and outcomes.high == ceiling(problem, metric, history, setting)
     }
+}
+
+pub spec fn Knowledge.may_vouch(self, problem: Problem, distance: Int) -> Bool {
+  every at, metric in problem.metrics {
+    @outcomes.get(at) is some(outcomes) and may_clear(metric, outcomes.low, outcomes.high, distance)
+  }
+}
+
+pub spec fn is_target(problem: Problem, settings: [Knowledge], setting: Int, target: Int) -> Bool {
+  settings.get(target) is some(there)
+    and not there.is_declared_safe
+    and there.voucher is none
+    and settings.get(setting) is some(here)
+    and here.may_vouch(problem, distance_of(problem.distances, setting, target))
+}
+
+// Whether a search from start should end at found.
+pub spec fn is_next_target(
+  problem: Problem,
+  settings: [Knowledge],
+  setting: Int,
+  start: Int,
+  found: Int,
+) -> Bool {
+  (found == settings.size or is_target(problem, settings, setting, found))
+    and every passed in start..found { not is_target(problem, settings, setting, passed) }
 }

@@ -4,7 +4,7 @@
 // explorer refuses such input.
 
 import ./distances { Distances }
-import ./metric { Limit }
+import ./metric { Limit, Metric }
 import ./problem { Observation, Problem }
 
 pub spec fn item(numbers: [Int], at: Int) -> Int { numbers.get(at) else 0 }
@@ -122,4 +122,25 @@ pub spec fn ceiling(problem: Problem, metric: Int, history: [Observation], setti
   latest = history.last() else return i128.max_value()
   earlier = history[..history.size - 1]
   min(ceiling(problem, metric, earlier, setting), highest(problem, metric, latest, setting))
+}
+
+// Whether an outcome from low to high could give a reading that's within the limit by a margin of
+// the noise and the change over this distance.
+pub spec fn may_clear(metric: Metric, low: Int, high: Int, distance: Int) -> Bool {
+  margin = metric.noise + metric.slope * distance
+  not is_too_high(low - metric.noise + margin, metric.limit)
+    and not is_too_low(high + metric.noise - margin, metric.limit)
+    and not (metric.limit is :between(least, most) and most - least < 2 * margin)
+}
+
+// Whether a trial of the setting could add the target to the safe region.
+pub spec fn may_add(problem: Problem, history: [Observation], setting: Int, target: Int) -> Bool {
+  not is_in_region(problem, history, target) and every at, metric in problem.metrics {
+    may_clear(
+      metric,
+      floor(problem, at, history, setting),
+      ceiling(problem, at, history, setting),
+      distance_of(problem.distances, setting, target),
+    )
+  }
 }
