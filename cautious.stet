@@ -69,7 +69,8 @@ pub BadObservation is Shown {
 // One exploration. It only gives advice: you apply each setting, and report what you measured.
 pub type Explorer {
   pub readonly problem: Problem,
-  goal_metric: Size,
+  // The position of the metric that the goal names.
+  pub readonly goal_metric: Size,
   history: List<Observation> = [],
   settings: List<Knowledge>,
   // For each safe setting, the first one outside the region that a trial of it could vouch for, or
@@ -80,8 +81,7 @@ pub type Explorer {
 }
   claim @problem.metrics.get(@goal_metric) is some(named)
     and (@problem.goal == :maximize(named.name) or @problem.goal == :minimize(named.name))
-  claim every stated in @problem.metrics { stated.slope >= 0 }
-  claim @problem.trials_per_setting >= 1
+  claim @problem.is_sensible()
   claim @settings.size == @problem.distances.setting_count()
   claim every setting, known in @settings { known.has_evidence_of(@problem, setting, @history) }
   claim every setting, known in @settings { known.has_results_of(@problem, setting, @history) }
@@ -246,6 +246,10 @@ fn Explorer.expansion(self) -> Proposal? {
 }
 
 fn Explorer.propose(self, setting: Int, purpose: Purpose) -> Proposal {
+  proved require @is_known_safe(setting)
+
+  claim never panics
+
   evidence = @evidence(setting) else panic("only safe settings are proposed")
   Proposal { setting, purpose, evidence }
 }

@@ -58,6 +58,10 @@ fn manhattan(a: [Int], b: [Int]) -> Int {
 }
 
 pub fn Distances.validate(self) fails BadDistances {
+  claim if succeeds {
+    every setting in 0..@setting_count() { distance_of(self, setting, setting) == 0 }
+  }
+
   match self {
     :matrix(rows) => {
       validate_entries(rows)

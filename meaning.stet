@@ -22,6 +22,8 @@ pub spec fn distance_of(distances: Distances, from: Int, to: Int) -> Int {
 
 // The distance between two points along their first few axes.
 pub spec fn gap(a: [Int], b: [Int], axes: Int) -> Int {
+  claim if a == b { result == 0 }
+
   range_list(0, axes).sum(axis => (item(a, axis) - item(b, axis)).abs())
 }
 

@@ -1,7 +1,7 @@
 // What the user states before exploring, and what that makes of an observation.
 
 import ./distances { BadDistances, Distances }
-import ./meaning { shows_safe }
+import ./meaning { distance_of, shows_safe }
 import ./metric { Interval, Metric }
 
 // Everything that you state about a system. The explorer is only as safe as this is true.
@@ -67,6 +67,8 @@ pub BadProblem is Shown {
 }
 
 pub fn Problem.validate(self) fails BadProblem {
+  claim if succeeds { @is_sensible() }
+
   if @trials_per_setting < 1 { fail :no_trials_allowed }
   if @known_safe.is_empty() { fail :no_safe_setting }
   if @known_safe.first_where(setting => not @has_setting(setting)) is some(setting) {
@@ -111,4 +113,15 @@ pub fn Problem.vouches(self, observation: Observation, setting: Int) -> Bool {
   }
 
   true
+}
+
+// The part of what `validate` checks that the proofs rely on.
+pub spec fn Problem.is_sensible(self) -> Bool {
+  @trials_per_setting >= 1
+    and not @known_safe.is_empty()
+    and (every declared in @known_safe { @has_setting(declared) })
+    and (every metric in @metrics { metric.noise >= 0 and metric.slope >= 0 })
+    and every setting in 0..@distances.setting_count() {
+      distance_of(@distances, setting, setting) == 0
+    }
 }

@@ -1,0 +1,157 @@
+// What can't happen to the real system, if what the user stated about it is true. This file is only
+// here for its proofs. `truth` has each metric's true outcome at each setting.
+
+import ./cautious { Explorer }
+import ./meaning {
+  ceiling, change, fits, floor, is_consistent, is_too_high, is_too_low, item, may_add, noise_of,
+  shows_safe, trials_of,
+}
+import ./problem { Observation, Problem }
+
+pub proof fn no_limit_is_breached(explorer: Explorer, truth: [List<Int>]) {
+  require is_true(explorer.problem, explorer.observations(), truth)
+
+  claim every setting in explorer.safe_settings() { is_safe(explorer.problem, truth, setting) }
+  claim if explorer.next() returns step and step is :trial(proposal) {
+    is_safe(explorer.problem, truth, proposal.setting)
+  }
+
+  claim if explorer.recommendation() is some(best) {
+    is_safe(explorer.problem, truth, best.setting)
+  }
+}
+
+pub proof fn there_is_no_false_alarm(explorer: Explorer, truth: [List<Int>]) {
+  require is_true(explorer.problem, explorer.observations(), truth)
+
+  claim if explorer.next() returns step { step is not :stopped(_) }
+
+  truth_is_consistent(explorer.problem, explorer.observations(), truth)
+}
+
+pub proof fn no_safe_setting_is_much_better(explorer: Explorer, truth: [List<Int>], other: Int) {
+  require is_true(explorer.problem, explorer.observations(), truth)
+  require explorer.is_known_safe(other)
+
+  claim if explorer.next() returns step and step is :finished(best) {
+    score(explorer, truth, other) - score(explorer, truth, best.setting)
+      <= 2 * noise_of(explorer.problem, explorer.goal_metric)
+  }
+
+  :finished(chosen) = explorer.next() else return
+  history = explorer.observations()
+  truth_is_bracketed(explorer.problem, history, truth, explorer.goal_metric, other)
+  truth_is_bracketed(explorer.problem, history, truth, explorer.goal_metric, chosen.setting)
+}
+
+pub proof fn no_trial_would_enlarge_the_region(
+  explorer: Explorer,
+  truth: [List<Int>],
+  skipped: Observation,
+  target: Int,
+) {
+  require is_true(explorer.problem, explorer.observations(), truth)
+  require explorer.may_try(skipped.setting) and is_within_noise(explorer.problem, skipped, truth)
+  require explorer.problem.has_setting(target) and shows_safe(explorer.problem, skipped, target)
+
+  claim if explorer.next() returns step and step is :finished(_) { explorer.is_known_safe(target) }
+
+  history = explorer.observations()
+  prove every metric in 0..explorer.problem.metrics.size {
+    is_bracketed(explorer.problem, history, truth, metric, skipped.setting)
+  } by {
+    truth_is_bracketed(explorer.problem, history, truth, metric, skipped.setting)
+  }
+}
+
+spec fn outcome(truth: [List<Int>], metric: Int, setting: Int) -> Int {
+  if truth.get(metric) is some(outcomes) { item(outcomes, setting) } else { 0 }
+}
+
+spec fn score(explorer: Explorer, truth: [List<Int>], setting: Int) -> Int {
+  match explorer.problem.goal {
+    :maximize(_) => outcome(truth, explorer.goal_metric, setting)
+    :minimize(_) => -outcome(truth, explorer.goal_metric, setting)
+  }
+}
+
+spec fn is_safe(problem: Problem, truth: [List<Int>], setting: Int) -> Bool {
+  every at, metric in problem.metrics {
+    match metric.limit {
+      :unlimited => true
+      :at_most(high) => outcome(truth, at, setting) <= high
+      :at_least(low) => outcome(truth, at, setting) >= low
+      :between(low, high) => low <= outcome(truth, at, setting) <= high
+    }
+  }
+}
+
+// The three things that the user vouches for: the safe settings, the slopes and the noise.
+spec fn is_true(problem: Problem, history: [Observation], truth: [List<Int>]) -> Bool {
+  (every declared in problem.known_safe { is_safe(problem, truth, declared) })
+    and obeys_slopes(problem, truth)
+    and every seen in history { is_within_noise(problem, seen, truth) }
+}
+
+spec fn obeys_slopes(problem: Problem, truth: [List<Int>]) -> Bool {
+  count = problem.distances.setting_count()
+  every metric in 0..problem.metrics.size {
+    every a in 0..count {
+      every b in 0..count {
+        (outcome(truth, metric, a) - outcome(truth, metric, b)).abs()
+          <= change(problem, metric, a, b)
+      }
+    }
+  }
+}
+
+spec fn is_within_noise(problem: Problem, seen: Observation, truth: [List<Int>]) -> Bool {
+  problem.has_setting(seen.setting) and every metric in 0..problem.metrics.size {
+    (item(seen.readings, metric) - outcome(truth, metric, seen.setting)).abs()
+      <= noise_of(problem, metric)
+  }
+}
+
+spec fn is_bracketed(
+  problem: Problem,
+  history: [Observation],
+  truth: [List<Int>],
+  metric: Int,
+  setting: Int,
+) -> Bool {
+  floor(problem, metric, history, setting)
+    <= outcome(truth, metric, setting)
+    <= ceiling(problem, metric, history, setting)
+}
+
+proof fn truth_is_bracketed(
+  problem: Problem,
+  history: [Observation],
+  truth: [List<Int>],
+  metric: Int,
+  setting: Int,
+) {
+  require is_true(problem, history, truth)
+  require 0 <= metric < problem.metrics.size and 0 <= setting < problem.distances.setting_count()
+
+  claim is_bracketed(problem, history, truth, metric, setting)
+  claim if trials_of(history, setting) > 0 and change(problem, metric, setting, setting) == 0 {
+    ceiling(problem, metric, history, setting) - floor(problem, metric, history, setting)
+      <= 2 * noise_of(problem, metric)
+  }
+
+  if not history.is_empty() {
+    truth_is_bracketed(problem, history[..history.size - 1], truth, metric, setting)
+  }
+}
+
+proof fn truth_is_consistent(problem: Problem, history: [Observation], truth: [List<Int>]) {
+  require is_true(problem, history, truth)
+  require every declared in problem.known_safe { problem.has_setting(declared) }
+
+  claim is_consistent(problem, history)
+
+  if not history.is_empty() {
+    truth_is_consistent(problem, history[..history.size - 1], truth)
+  }
+}
