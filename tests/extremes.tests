@@ -46,7 +46,17 @@ test "a matrix can hold the largest distance, for settings that say nothing of e
   expect explorer.safe_settings() == [1, 2]
 }
 
-test "any problem is refused, or starts with a declared setting" (problem: Problem) {
-  explorer = Explorer.new(problem) catch _ { return }
-  expect explorer.next() is :trial(first) and first.setting == problem.known_safe[0]
+test "any problem is refused, or starts with a declared setting" (wild: Problem, metric: Metric) {
+  // A generated problem is hardly ever accepted, so its distances are also tried in a likelier one.
+  likely = Problem {
+    distances: wild.distances,
+    known_safe: [0],
+    metrics: [metric],
+    goal: :maximize(metric.name),
+  }
+
+  for problem in [wild, likely] {
+    explorer = Explorer.new(problem) catch _ { continue }
+    expect explorer.next() is :trial(first) and first.setting == problem.known_safe[0]
+  }
 }
