@@ -22,3 +22,19 @@
 4. The recommended setting is one that I really tried.
 5. I'm told that it's finished exactly when no safe trial is left that could improve on the
    recommendation or enlarge the safe region.
+
+## Other rules
+- A limit is on the true outcome, and includes its ends. A reading may pass it by up to the noise.
+- Until a safe setting has been tried, the proposal is the first of `known_safe`, as an improvement.
+- Improvements are proposed before expansions. Within each, the best best case goes first.
+- Ties go to the lowest-numbered setting, for a proposal, its target and the recommendation.
+- An expansion is proposed even if nothing that it could add looks better, as the way may lead on.
+- A setting at distance 0 from the recommendation is no improvement, nor is any if the goal's slope
+  is 0.
+- A setting's evidence is its declaration, or else the first observation that vouched for it.
+- A contradiction pairs the first observation that caused one with the oldest that it conflicts
+  with. A conflict with a declaration is reported only if there's no such pair.
+- `observe` doesn't fail on a contradiction, and keeps recording after one. It fails only for an
+  unknown setting or the wrong number of readings, and then changes nothing.
+- An unsafe reading at a setting outside the region isn't in itself a contradiction.
+- Points are refused if the distance across the box that holds them doesn't fit in 64 bits.

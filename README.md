@@ -1,2 +1,89 @@
 # cautious
 Improves the settings of a running system, trying only those that earlier results show to be safe.
+
+You give it the distances between your settings, one that you know is safe, and bounds on the noise
+and slope of each thing that you measure. An observation *vouches* for a setting if every reading,
+give or take `noise + slope * distance`, is within its limit. The explorer only gives advice: you
+apply each setting and report the readings.
+
+## Using it
+Add it with `stet add PATH_TO_THIS_FOLDER local/cautious`.
+
+```stet
+import local/cautious { Explorer, Metric, Problem }
+
+const powers = [0, 10, 20, 30, 40, 50]  // A setting is a position in a list of your own.
+
+fn measure_heat(power: Int) -> Int { 20 + 2 * power }  // This stands in for the live system.
+
+fn main() {
+  var explorer = Explorer.new(Problem {
+    distances: :points(powers.map(power => [power])),
+    known_safe: [0],
+    // A reading is off by at most 1, and a unit of power changes the heat by at most 3.
+    metrics: [Metric { name: "heat", noise: 1, slope: 3, limit: :at_most(100) }],
+    goal: :maximize("heat"),
+  })
+
+  loop {
+    match explorer.next() {
+      :trial(proposal) => explorer.observe(proposal.setting, [measure_heat(powers[proposal.setting])])
+      :finished(best) => return Console.print("use {powers[best.setting]}")  // use 30
+      :stopped(contradiction) => return Console.print("stopped: {contradiction}")
+    }
+  }
+}
+```
+
+demo/main.stet improves one metric while it limits another. hosts/example.py is the example above in
+Python, whose wheel is built by `stet build --lib python cautious.stet -o dist/python`.
+
+| In a `Problem` | What it is |
+|-|-|
+| `distances` | `:points(coordinates)`, where a distance is the sum of the differences along each axis, or `:matrix(rows)`. A matrix has to be symmetric and obey the triangle inequality, so round real distances up. |
+| `known_safe` | One or more settings that are within every limit. |
+| `metrics` | Each has a `name`, `noise`, `slope` and `limit`: `:at_most(n)`, `:at_least(n)`, `:between(low, high)` or `:unlimited`. |
+| `goal` | `:maximize(name)` or `:minimize(name)`. |
+| `trials_per_setting` | A setting isn't proposed once it has this many observations. The default is 1, and more can narrow down noise. |
+
+| Call | What it gives |
+|-|-|
+| `next()` | A `:trial`, with its `setting`, `purpose` (`:improve` or `:expand(target)`) and `evidence` (`:declared` or `:vouched_by(observation)`). Or `:finished` with the recommendation, or `:stopped` with the pair that conflict. |
+| `observe(setting, readings)` | Records a trial, with the readings in the order of `metrics`. It needn't have been proposed. |
+| `recommendation()` | The best so far: the tried, safe setting whose worst case is best, and the range of its true outcome. |
+| `safe_settings()`, `evidence(setting)` | The safe region, and why a setting is in it. |
+| `contradiction()` | What stopped the exploration, if anything. After that, nothing is called safe or recommended. |
+| `observations()` | The history. Replay it into a new explorer to resume, or to carry on with looser bounds. |
+
+**It's only as safe as your bounds are true.** If a slope is too low, the trial that shows it may
+already breach a limit. Noise is a hard bound, not a standard deviation.
+
+**Numbers are 64-bit integers,** so that rounding never makes a setting look safe. Choose units fine
+enough for your slope to be whole, such as microseconds, and count any rounding of yours as noise.
+
+Exploring 10,000 settings to the end took under a second in all, and 100,000 took 30 s. Checking a
+matrix takes cubic time, about 2 s for 2,000 settings, so give a large set as points.
+
+## What's proved
+These hold for every call that returns.
+- Each proposal was declared safe, or comes with one of your observations that vouches for it.
+- Exploration stops exactly when two observations conflict, or one puts a declared setting beyond a
+  limit. The pair that's reported does conflict, and no later observation undoes the stop.
+- The recommendation was tried and is in the safe region, and no other such setting has a better
+  worst case.
+- When it says that it's finished, no safe setting with trials left could beat the recommendation,
+  or enlarge the region.
+
+And if your slopes, noise and declared settings are true of the system (proved.stet, which takes true
+outcomes to be integers too):
+- No setting that's proposed, recommended or called safe has a true outcome beyond a limit.
+- Exploration is never stopped.
+- At the finish, no setting in the safe region beats the recommendation by more than twice the noise.
+  There may be a better one that the region never reached.
+
+## What's only tested
+- That exploration ends, and that no call panics, even on the largest numbers. Some indexes and sums
+  are checked at run time.
+- Which problems are accepted and refused, including the check of the triangle inequality.
+- The order of proposals, and that some possible reading would serve each one's purpose. Both are
+  compared with a model that tries every number.
