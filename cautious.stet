@@ -218,7 +218,7 @@ fn Explorer.improvement(self, best: Recommendation) -> Proposal? {
     none => @has_no_improvement(best.setting)
   }
 
-  setting = try @most_promising(other => @could_improve(other, best))
+  setting = try @most_promising(@available().filter(other => @could_improve(other, best)))
   @propose(setting, :improve)
 }
 
@@ -241,7 +241,7 @@ fn Explorer.expansion(self) -> Proposal? {
     if @may_try(from) { @settings[from].is_safe() }
   }
 
-  setting = try @most_promising(other => @targets[other] < @settings.size)
+  setting = try @most_promising(@available().filter(other => @targets[other] < @settings.size))
   @propose(setting, :expand(@targets[setting]))
 }
 
@@ -254,35 +254,23 @@ fn Explorer.propose(self, setting: Int, purpose: Purpose) -> Proposal {
   Proposal { setting, purpose, evidence }
 }
 
-// Of the available settings that qualify, the first one whose best case is best.
-fn Explorer.most_promising(self, qualifies: pure fn(Int) -> Bool) -> Int? {
-  proved require @stopped_by is none
+// The first of the candidates whose best case is best.
+fn Explorer.most_promising(self, candidates: [Int]) -> Int? {
+  claim if result is some(chosen) { candidates.has(chosen) } else { candidates.is_empty() }
 
-  claim match result {
-    some(chosen) => @may_try(chosen) and qualifies(chosen)
-    none => every other in 0..@settings.size { not (@may_try(other) and qualifies(other)) }
-  }
-
-  var leader: Int? = none
-  for setting in 0..@settings.size {
-    if not @is_available(setting) or not qualifies(setting) { continue }
-    if leader is some(ahead)
-        and not @problem.goal.is_better(@best_case(setting), @best_case(ahead)) {
-      continue
-    }
-
-    leader = setting
+  var leader = try candidates.first()
+  for setting in candidates {
+    if @problem.goal.is_better(@best_case(setting), @best_case(leader)) { leader = setting }
   }
 
   leader
 }
 
-// Whether a setting is safe, and has trials left.
-fn Explorer.is_available(self, setting: Int) -> Bool {
-  claim if @stopped_by is none { result == @may_try(setting) }
+// The safe settings that have trials left.
+fn Explorer.available(self) -> List<Int> {
+  claim every other: Int { result.has(other) == @may_try(other) }
 
-  known = @settings[setting]
-  known.is_safe() and known.trials < @problem.trials_per_setting
+  @safe_settings().filter(setting => @settings[setting].trials < @problem.trials_per_setting)
 }
 
 fn Explorer.best_case(self, setting: Int) -> i128 {
