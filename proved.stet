@@ -62,6 +62,10 @@ pub proof fn no_trial_would_enlarge_the_region(
   } by {
     truth_is_bracketed(explorer.problem, history, truth, metric, skipped.setting)
   }
+
+  // The skipped readings are among those that the explorer counts as possible.
+  prove explorer.is_known_safe(target)
+    or may_add(explorer.problem, history, skipped.setting, target)
 }
 
 spec fn outcome(truth: [List<Int>], metric: Int, setting: Int) -> Int {
