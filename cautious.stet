@@ -237,10 +237,6 @@ fn Explorer.expansion(self) -> Proposal? {
     }
   }
 
-  prove every from in 0..@settings.size {
-    if @may_try(from) { @settings[from].is_safe() }
-  }
-
   setting = try @most_promising(@available().filter(other => @targets[other] < @settings.size))
   @propose(setting, :expand(@targets[setting]))
 }

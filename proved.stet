@@ -25,8 +25,6 @@ pub proof fn there_is_no_false_alarm(explorer: Explorer, truth: [List<Int>]) {
   require is_true(explorer.problem, explorer.observations(), truth)
 
   claim if explorer.next() returns step { step is not :stopped(_) }
-
-  truth_is_consistent(explorer.problem, explorer.observations(), truth)
 }
 
 pub proof fn no_safe_setting_is_much_better(explorer: Explorer, truth: [List<Int>], other: Int) {
@@ -146,16 +144,5 @@ proof fn truth_is_bracketed(
 
   if not history.is_empty() {
     truth_is_bracketed(problem, history[..history.size - 1], truth, metric, setting)
-  }
-}
-
-proof fn truth_is_consistent(problem: Problem, history: [Observation], truth: [List<Int>]) {
-  require is_true(problem, history, truth)
-  require every declared in problem.known_safe { problem.has_setting(declared) }
-
-  claim is_consistent(problem, history)
-
-  if not history.is_empty() {
-    truth_is_consistent(problem, history[..history.size - 1], truth)
   }
 }
