@@ -1,6 +1,6 @@
 // Whole explorations of random systems.
 
-import cautious { Contradiction, Evidence, Explorer, Observation, Proposal }
+import cautious { Explorer, Observation }
 import random
 import ./model { Model }
 import ./world { World }
@@ -50,54 +50,24 @@ test "every answer matches the model, with stray trials and readings that break 
     == ["expand", "finished", "improve", "not safe", "start", "too steep"]
 }
 
-// Expects the two to agree, and returns what kind of step is next.
+// Expects the two to give the very same answers, and returns what kind of step is next.
 fn compare(explorer: Explorer, model: Model) -> Text {
-  step = explorer.next()
-  expect (step is :stopped(_)) == model.is_contradicted()
-  if step is :stopped(reason) { return check_contradiction(reason, model) }
+  expect explorer.observations() == model.history
+  contradiction = model.contradiction()
+  expect explorer.contradiction() == contradiction
+  if contradiction is some(reason) {
+    expect explorer.next() == :stopped(reason)
+    expect explorer.safe_settings().is_empty() and explorer.recommendation() is none
+    for setting in model.settings() { expect explorer.evidence(setting) is none }
+    return if reason is :too_steep(_, _, _) { "too steep" } else { "not safe" }
+  }
 
   expect explorer.safe_settings() == model.safe()
-  expect explorer.recommendation()?.setting == model.recommended()
-  if step is :trial(proposal) { return check_proposal(proposal, model) }
+  for setting in model.settings() { expect explorer.evidence(setting) == model.evidence(setting) }
+  expect explorer.recommendation() == model.recommendation()
+  expect explorer.next() == model.next()
 
-  best = explorer.recommendation() else panic("finished without a recommendation")
-  expect step == :finished(best)
-  expect model.improvements(best.setting).is_empty() and model.expansions().is_empty()
-  check_evidence(best.evidence, best.setting, model)
-  "finished"
-}
-
-fn check_contradiction(reason: Contradiction, model: Model) -> Text {
-  match reason {
-    :too_steep(metric, earlier, later) => {
-      expect model.history.has(earlier) and model.history.has(later)
-      expect not model.agree(earlier, later, model.metric_named(metric))
-      "too steep"
-    }
-    :not_safe(metric, declared, seen) => {
-      expect model.history.has(seen) and model.problem.known_safe.has(declared)
-      expect model.condemns(seen, declared, model.metric_named(metric))
-      "not safe"
-    }
-  }
-}
-
-fn check_proposal(proposal: Proposal, model: Model) -> Text {
-  check_evidence(proposal.evidence, proposal.setting, model)
-  best = model.recommended() else return "start"
-  improvements = model.improvements(best)
-  choices = if improvements.is_empty() { model.expansions() } else { improvements }
-  expect choices.min_by(setting => (-model.best_case(setting), setting)) == proposal.setting
-  expect (proposal.purpose is :improve) == not improvements.is_empty()
-
-  :expand(target) = proposal.purpose else return "improve"
-  expect not model.safe().has(target) and model.could_vouch(proposal.setting, target)
-  "expand"
-}
-
-fn check_evidence(evidence: Evidence, setting: Int, model: Model) {
-  expect match evidence {
-    :declared => model.problem.known_safe.has(setting)
-    :vouched_by(seen) => model.history.has(seen) and model.vouches(seen, setting)
-  }
+  :trial(proposal) = explorer.next() else return "finished"
+  if explorer.recommendation() is none { return "start" }
+  if proposal.purpose is :improve { "improve" } else { "expand" }
 }

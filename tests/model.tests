@@ -1,7 +1,10 @@
 // The rules, written slowly and plainly. This shares the package's types and none of its code. It
 // keeps no summaries, and finds what's possible by trying every number.
 
-import cautious { Limit, Observation, Problem }
+import cautious {
+  Contradiction, Evidence, Interval, Limit, Observation, Problem, Proposal, Purpose, Recommendation,
+  Step,
+}
 
 pub data Model { problem: Problem, history: List<Observation> = [] }
 
@@ -26,7 +29,7 @@ pub fn Model.settings(self) -> List<Int> {
 
 pub fn Model.metrics(self) -> List<Int> { numbers(0, @problem.metrics.size) }
 
-pub fn Model.metric_named(self, name: Str) -> Int {
+fn Model.metric_named(self, name: Str) -> Int {
   @problem.metrics.find_where(metric => metric.name == name) else panic("no such metric")
 }
 
@@ -53,65 +56,93 @@ fn Model.given(self, seen: Observation, setting: Int, metric: Int) -> List<Int> 
   around(seen.readings[metric], @noise(metric) + @change(metric, seen.setting, setting))
 }
 
-// The goal's outcomes that every observation leaves possible, signed so that more is better.
-pub fn Model.scores(self, setting: Int) -> List<Int> {
-  (metric, sign) = @goal()
-  lists = @history.map(seen => @given(seen, setting, metric))
-  lists[0].filter(outcome => lists.all(list => list.has(outcome))).map(outcome => sign * outcome)
+// The goal's outcomes that every observation leaves possible, lowest first.
+fn Model.outcomes(self, setting: Int) -> List<Int> {
+  lists = @history.map(seen => @given(seen, setting, @goal().0))
+  lists[0].filter(outcome => lists.all(list => list.has(outcome)))
 }
 
-pub fn Model.best_case(self, setting: Int) -> Int { @scores(setting).max() else panic("no score") }
-pub fn Model.worst_case(self, setting: Int) -> Int { @scores(setting).min() else panic("no score") }
+// The same, signed so that more is better.
+fn Model.scores(self, setting: Int) -> List<Int> {
+  @outcomes(setting).map(outcome => @goal().1 * outcome)
+}
+
+fn Model.best_case(self, setting: Int) -> Int { @scores(setting).max() else panic("no score") }
+fn Model.worst_case(self, setting: Int) -> Int { @scores(setting).min() else panic("no score") }
 
 fn Model.clears(self, seen: Observation, setting: Int, metric: Int) -> Bool {
   @given(seen, setting, metric).all(outcome => allows(@problem.metrics[metric].limit, outcome))
 }
 
-pub fn Model.condemns(self, seen: Observation, setting: Int, metric: Int) -> Bool {
+fn Model.condemns(self, seen: Observation, setting: Int, metric: Int) -> Bool {
   not @given(seen, setting, metric).any(outcome => allows(@problem.metrics[metric].limit, outcome))
 }
 
-pub fn Model.agree(self, a: Observation, b: Observation, metric: Int) -> Bool {
+fn Model.agree(self, a: Observation, b: Observation, metric: Int) -> Bool {
   @given(a, b.setting, metric)
     .any(outcome => (outcome - b.readings[metric]).abs() <= @noise(metric))
 }
 
-pub fn Model.vouches(self, seen: Observation, setting: Int) -> Bool {
+fn Model.vouches(self, seen: Observation, setting: Int) -> Bool {
   @metrics().all(metric => @clears(seen, setting, metric))
 }
 
-pub fn Model.is_contradicted(self) -> Bool {
-  @metrics().any(metric => @history.any(seen => {
-    @history.any(other => not @agree(seen, other, metric))
-      or @problem.known_safe.any(setting => @condemns(seen, setting, metric))
-  }))
+// The first observation that conflicts, with the oldest that it can be paired with, or else with
+// the first declaration.
+pub fn Model.contradiction(self) -> Contradiction? {
+  for at, later in @history {
+    for earlier in @history[..at] {
+      if @metrics().first_where(metric => not @agree(earlier, later, metric)) is some(metric) {
+        return :too_steep(@problem.metrics[metric].name, earlier, later)
+      }
+    }
+
+    for declared in @problem.known_safe {
+      if @metrics().first_where(metric => @condemns(later, declared, metric)) is some(metric) {
+        return :not_safe(@problem.metrics[metric].name, declared, later)
+      }
+    }
+  }
+
+  none
+}
+
+// From here on, the model supposes that there's no contradiction.
+
+pub fn Model.evidence(self, setting: Int) -> Evidence? {
+  if @problem.known_safe.has(setting) { return :declared }
+  :vouched_by(try @history.first_where(seen => @vouches(seen, setting)))
 }
 
 pub fn Model.safe(self) -> List<Int> {
-  @settings().filter(setting => {
-    @problem.known_safe.has(setting) or @history.any(seen => @vouches(seen, setting))
-  })
+  @settings().filter(setting => @evidence(setting) is not none)
 }
 
 fn Model.trials(self, setting: Int) -> Int { @history.count(seen => seen.setting == setting) }
 
-pub fn Model.recommended(self) -> Int? {
+pub fn Model.recommendation(self) -> Recommendation? {
   tried = @safe().filter(setting => @trials(setting) > 0)
-  tried.min_by(setting => (-@worst_case(setting), setting))
+  best = try tried.min_by(setting => (-@worst_case(setting), setting))
+  outcomes = @outcomes(best)
+  Recommendation {
+    setting: best,
+    evidence: @evidence(best) else panic("not safe"),
+    outcome: Interval { low: outcomes[0], high: outcomes[outcomes.size - 1] },
+  }
 }
 
 fn Model.available(self) -> List<Int> {
   @safe().filter(setting => @trials(setting) < @problem.trials_per_setting)
 }
 
-pub fn Model.improvements(self, best: Int) -> List<Int> {
+fn Model.improvements(self, best: Int) -> List<Int> {
   @available().filter(setting => {
     min(@best_case(setting) - @worst_case(best), @change(@goal().0, setting, best)) > 0
   })
 }
 
 // Whether some readings that contradict no observation would vouch for the target.
-pub fn Model.could_vouch(self, setting: Int, target: Int) -> Bool {
+fn Model.could_vouch(self, setting: Int, target: Int) -> Bool {
   first = @history[0]
   @metrics().all(metric => {
     reach = 2 * @noise(metric) + @change(metric, first.setting, setting)
@@ -122,8 +153,26 @@ pub fn Model.could_vouch(self, setting: Int, target: Int) -> Bool {
   })
 }
 
-pub fn Model.expansions(self) -> List<Int> {
-  safe = @safe()
-  outside = @settings().filter(setting => not safe.has(setting))
-  @available().filter(setting => outside.any(target => @could_vouch(setting, target)))
+// The lowest setting outside the region that a trial of this one could vouch for.
+fn Model.target(self, setting: Int) -> Int? {
+  @settings().first_where(target => @evidence(target) is none and @could_vouch(setting, target))
+}
+
+fn Model.most_promising(self, choices: [Int]) -> Int? {
+  choices.min_by(setting => (-@best_case(setting), setting))
+}
+
+fn Model.trial(self, setting: Int, purpose: Purpose) -> Step {
+  :trial(Proposal { setting, purpose, evidence: @evidence(setting) else panic("not safe") })
+}
+
+pub fn Model.next(self) -> Step {
+  best = @recommendation() else return @trial(@problem.known_safe[0], :improve)
+  if @most_promising(@improvements(best.setting)) is some(setting) {
+    return @trial(setting, :improve)
+  }
+
+  expansions = @available().filter(other => @target(other) is not none)
+  setting = @most_promising(expansions) else return :finished(best)
+  @trial(setting, :expand(@target(setting) else panic("no target")))
 }
