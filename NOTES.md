@@ -30,7 +30,7 @@
 - Ties go to the lowest-numbered setting, for a proposal, its target and the recommendation.
 - An expansion is proposed even if nothing that it could add looks better, as the way may lead on.
 - A setting at distance 0 from the recommendation is no improvement, nor is any if the goal's slope
-  is 0.
+  is 0. Nor is one that could only be better if one of the two were beyond the goal's own limit.
 - A setting's evidence is its declaration, or else the first observation that vouched for it.
 - A contradiction pairs the first observation that caused one with the oldest that it conflicts
   with. A conflict with a declaration is reported only if there's no such pair.

@@ -7,7 +7,7 @@ import ./contradiction
 import ./distances
 import ./knowledge { Knowledge, advance_targets, is_next_target, is_target }
 import ./meaning {
-  ceiling, change, floor, is_consistent, is_in_region, may_add, shows_safe, trials_of,
+  ceiling, change, floor, is_consistent, is_in_region, may_add, may_exceed, shows_safe, trials_of,
 }
 import ./metric
 import ./problem
@@ -276,10 +276,13 @@ fn Explorer.best_case(self, setting: Int) -> i128 {
 fn Explorer.could_improve(self, setting: Int, best: Recommendation) -> Bool {
   claim if @justifies(best) { result == @may_beat(setting, best.setting) }
 
+  measured = @problem.metrics[@goal_metric]
+  if measured.slope <= 0 or @problem.distances.between(best.setting, setting) <= 0 { return false }
+
+  // Both settings are safe, so neither's outcome can be beyond the goal's own limit.
   goal = @problem.goal
-  can_differ = @problem.metrics[@goal_metric].slope > 0
-    and @problem.distances.between(best.setting, setting) > 0
-  can_differ and goal.is_better(@best_case(setting), goal.worst_case(best.outcome))
+  hoped = goal.best_case(measured.limit.narrow(@settings[setting].outcomes[@goal_metric]))
+  goal.is_better(hoped, goal.worst_case(measured.limit.narrow(best.outcome)))
 }
 
 // The claims above are written in these terms, and those of meaning.stet.
@@ -325,7 +328,10 @@ pub spec fn Explorer.may_try(self, setting: Int) -> Bool {
 }
 
 pub spec fn Explorer.may_beat(self, setting: Int, rival: Int) -> Bool {
-  change(@problem, @goal_metric, rival, setting) > 0 and @best_score(setting) > @worst_score(rival)
+  change(@problem, @goal_metric, rival, setting) > 0 and match @problem.goal {
+    :maximize(_) => may_exceed(@problem, @goal_metric, @history, setting, rival)
+    :minimize(_) => may_exceed(@problem, @goal_metric, @history, rival, setting)
+  }
 }
 
 pub spec fn Explorer.is_useful(self, proposal: Proposal, best: Recommendation?) -> Bool {

@@ -117,6 +117,32 @@ test "a setting that has to be as good as the recommendation is no improvement" 
   expect explorer.next() is :finished(_)
 }
 
+test "a recommendation that's at the goal's own limit can't be improved on" {
+  (goal, limit, edge) = each(
+    (Goal.maximize("heat"), Limit.at_most(100), 100),
+    (Goal.minimize("heat"), Limit.at_least(98), 98),
+    (Goal.maximize("heat"), Limit.between(98, 100), 100),
+    (Goal.minimize("heat"), Limit.between(98, 100), 98),
+  )
+
+  exact = Metric { ..heat, noise: 0, limit }
+  var explorer = Explorer.new(Problem { ..row(2, [exact]), known_safe: [0, 1], goal })
+  reading = each(edge, 99)
+  explorer.observe(0, [reading])
+  if reading == edge {
+    expect explorer.next() is :finished(_)
+  } else {
+    expect explorer.next() == trial(1, :improve, :declared)
+  }
+}
+
+test "nothing is an improvement if only one outcome is safe" {
+  pinned = Metric { ..heat, limit: :between(50, 50) }
+  var explorer = Explorer.new(Problem { ..row(2, [pinned]), known_safe: [0, 1] })
+  explorer.observe(0, [50])
+  expect explorer.next() is :finished(_)
+}
+
 test "a setting is tried again only while it has trials left" {
   trials_per_setting = each(1, 3)
   var explorer = Explorer.new(Problem { ..row(2), trials_per_setting })

@@ -31,6 +31,10 @@ pub spec fn noise_of(problem: Problem, metric: Int) -> Int {
   problem.metrics.get(metric)?.noise else 0
 }
 
+pub spec fn limit_of(problem: Problem, metric: Int) -> Limit {
+  problem.metrics.get(metric)?.limit else :unlimited
+}
+
 // The most that a metric's true outcome can differ between two settings.
 pub spec fn change(problem: Problem, metric: Int, from: Int, to: Int) -> Int {
   (problem.metrics.get(metric)?.slope else 0) * distance_of(problem.distances, from, to)
@@ -88,7 +92,7 @@ pub spec fn disagree(
 }
 
 pub spec fn shows_unsafe(problem: Problem, metric: Int, seen: Observation, setting: Int) -> Bool {
-  limit = problem.metrics.get(metric)?.limit else :unlimited
+  limit = limit_of(problem, metric)
   is_too_high(lowest(problem, metric, seen, setting), limit)
     or is_too_low(highest(problem, metric, seen, setting), limit)
 }
@@ -124,6 +128,24 @@ pub spec fn ceiling(problem: Problem, metric: Int, history: [Observation], setti
   latest = history.last() else return i128.max_value()
   earlier = history[..history.size - 1]
   min(ceiling(problem, metric, earlier, setting), highest(problem, metric, latest, setting))
+}
+
+// Whether the observations let one setting's outcome be above another's, with both of them safe.
+pub spec fn may_exceed(
+  problem: Problem,
+  metric: Int,
+  history: [Observation],
+  above: Int,
+  below: Int,
+) -> Bool {
+  high = ceiling(problem, metric, history, above)
+  low = floor(problem, metric, history, below)
+  match limit_of(problem, metric) {
+    :unlimited => high > low
+    :at_most(most) => min(high, most) > low
+    :at_least(least) => high > max(low, least)
+    :between(least, most) => min(high, most) > max(low, least)
+  }
 }
 
 // Whether an outcome from low to high could give a reading that's within the limit by a margin of

@@ -72,3 +72,13 @@ pub fn Limit.allows_some(self, outcomes: Interval) -> Bool {
     :between(low, high) => outcomes.high >= low and outcomes.low <= high
   }
 }
+
+// Those of the outcomes that are safe.
+pub fn Limit.narrow(self, outcomes: Interval) -> Interval {
+  outcomes.overlap(match self {
+    :unlimited => unknown
+    :at_most(high) => Interval { ..unknown, high }
+    :at_least(low) => Interval { ..unknown, low }
+    :between(low, high) => Interval { low, high }
+  })
+}

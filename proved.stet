@@ -3,8 +3,8 @@
 
 import ./cautious { Explorer }
 import ./meaning {
-  ceiling, change, fits, floor, is_consistent, is_too_high, is_too_low, item, may_add, noise_of,
-  shows_safe, trials_of,
+  ceiling, change, floor, highest, is_in_region, item, lowest, may_add, noise_of, shows_safe,
+  trials_of,
 }
 import ./problem { Observation, Problem }
 
@@ -40,6 +40,10 @@ pub proof fn no_safe_setting_is_much_better(explorer: Explorer, truth: [List<Int
   history = explorer.observations()
   truth_is_bracketed(explorer.problem, history, truth, explorer.goal_metric, other)
   truth_is_bracketed(explorer.problem, history, truth, explorer.goal_metric, chosen.setting)
+
+  // A trial may have been ruled out by the goal's own limit, which neither setting is beyond.
+  region_is_safe(explorer.problem, history, truth, other)
+  region_is_safe(explorer.problem, history, truth, chosen.setting)
 }
 
 pub proof fn no_trial_would_enlarge_the_region(
@@ -142,7 +146,34 @@ proof fn truth_is_bracketed(
       <= 2 * noise_of(problem, metric)
   }
 
-  if not history.is_empty() {
-    truth_is_bracketed(problem, history[..history.size - 1], truth, metric, setting)
-  }
+  latest = history.last() else return
+  truth_is_bracketed(problem, history[..history.size - 1], truth, metric, setting)
+  observation_is_right(problem, latest, truth, metric, setting)
+}
+
+proof fn observation_is_right(
+  problem: Problem,
+  seen: Observation,
+  truth: [List<Int>],
+  metric: Int,
+  setting: Int,
+) {
+  require obeys_slopes(problem, truth) and is_within_noise(problem, seen, truth)
+  require 0 <= metric < problem.metrics.size and problem.has_setting(setting)
+
+  claim lowest(problem, metric, seen, setting)
+    <= outcome(truth, metric, setting)
+    <= highest(problem, metric, seen, setting)
+}
+
+proof fn region_is_safe(
+  problem: Problem,
+  history: [Observation],
+  truth: [List<Int>],
+  setting: Int,
+) {
+  require is_true(problem, history, truth)
+  require problem.has_setting(setting) and is_in_region(problem, history, setting)
+
+  claim is_safe(problem, truth, setting)
 }

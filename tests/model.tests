@@ -135,9 +135,18 @@ fn Model.available(self) -> List<Int> {
   @safe().filter(setting => @trials(setting) < @problem.trials_per_setting)
 }
 
+// The scores that a setting can have, given that it's safe.
+fn Model.safe_scores(self, setting: Int) -> List<Int> {
+  (metric, sign) = @goal()
+  @scores(setting).filter(score => allows(@problem.metrics[metric].limit, sign * score))
+}
+
+// The settings that are better than the best in some pair of outcomes that the slope allows.
 fn Model.improvements(self, best: Int) -> List<Int> {
+  rivals = @safe_scores(best)
   @available().filter(setting => {
-    min(@best_case(setting) - @worst_case(best), @change(@goal().0, setting, best)) > 0
+    change = @change(@goal().0, setting, best)
+    @safe_scores(setting).any(score => rivals.any(rival => 0 < score - rival <= change))
   })
 }
 
