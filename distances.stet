@@ -1,6 +1,9 @@
 // The settings, which are numbered from 0, and how far apart they are.
 
-import ./meaning { distance_of, gap }
+import ./meaning {
+  box_span, box_width, distance_of, fit_in_a_box, gap, is_square, is_well_formed,
+  obeys_distance_laws,
+}
 
 pub type Distances =
   // A row for each setting, with its distance to every setting.
@@ -58,20 +61,23 @@ fn manhattan(a: [Int], b: [Int]) -> Int {
 }
 
 pub fn Distances.validate(self) fails BadDistances {
-  claim if succeeds {
-    every setting in 0..@setting_count() { distance_of(self, setting, setting) == 0 }
-  }
+  claim succeeds == (is_well_formed(self) and obeys_distance_laws(self))
 
   match self {
     :matrix(rows) => {
       validate_entries(rows)
       refuse_shortcuts(rows)
     }
-    :points(points) => validate_points(points)
+    :points(points) => {
+      proof points_obey_the_laws(self)
+      validate_points(points)
+    }
   }
 }
 
 fn validate_entries(rows: [List<Int>]) fails BadDistances {
+  claim succeeds == has_valid_entries(rows)
+
   if rows.find_where(row => row.size != rows.size) is some(setting) {
     fail :wrong_row_size(setting)
   }
@@ -88,6 +94,14 @@ fn validate_entries(rows: [List<Int>]) fails BadDistances {
 // With a shortcut, two observations could contradict the bounds by way of the setting between them,
 // and comparing the pair at their direct distance would miss it.
 fn refuse_shortcuts(rows: [List<Int>]) fails BadDistances {
+  proved require has_valid_entries(rows)
+
+  claim succeeds == every from in 0..rows.size {
+    every via in 0..rows.size {
+      every to in from + 1..rows.size { rows[from][to] <= rows[from][via] + rows[via][to] }
+    }
+  }
+
   for from, direct in rows {
     for via, onward in rows {
       first_leg = direct[via]
@@ -99,20 +113,49 @@ fn refuse_shortcuts(rows: [List<Int>]) fails BadDistances {
 }
 
 fn validate_points(points: [List<Int>]) fails BadDistances {
+  claim succeeds == fit_in_a_box(points)
+
   first = points.first() else return
   if points.find_where(point => point.size != first.size) is some(setting) {
     fail :wrong_row_size(setting)
   }
 
   var across: i128 = 0
-  for axis, start in first {
-    var low = start, high = start
-    for point in points {
-      low = min(low, point[axis])
-      high = max(high, point[axis])
-    }
+  for axis in 0..first.size {
+    invariant across == box_span(points, axis) and across <= Int.max_value()
 
-    across += i128(high) - low
+    across += width(points, axis)
     if across > Int.max_value() { fail :too_far_apart }
   }
+}
+
+fn width(points: [List<Int>], axis: Int) -> i128 {
+  proved require not points.is_empty() and every point in points { 0 <= axis < point.size }
+
+  claim result == box_width(points, axis)
+
+  var low = points[0][axis], high = low
+  for at, point in points {
+    invariant any other in points { other[axis] == low }
+    invariant any other in points { other[axis] == high }
+    invariant every done in points[..at] { low <= done[axis] <= high }
+
+    low = min(low, point[axis])
+    high = max(high, point[axis])
+  }
+
+  i128(high) - low
+}
+
+spec fn has_valid_entries(rows: [List<Int>]) -> Bool {
+  is_square(rows) and every from in 0..rows.size {
+    rows[from][from] == 0
+      and every to in 0..rows.size { rows[from][to] >= 0 and rows[from][to] == rows[to][from] }
+  }
+}
+
+proof fn points_obey_the_laws(distances: Distances) {
+  require distances is :points(_)
+
+  claim if is_well_formed(distances) { obeys_distance_laws(distances) }
 }

@@ -46,3 +46,18 @@ test "whatever is accepted obeys the triangle inequality" (distances: Distances)
     }
   }
 }
+
+test "the reason for refusing a small matrix is true of it" {
+  (a, b, c) = (each(-1..=3), each(-1..=3), each(-1..=3))
+  var rows: List<List<Int>> = [[0, a, b], [a, 0, c], [b, c, 0]]
+  rows[each(0..3)][each(0..3)] += each(-1..=1)
+  check_matrix(rows) catch reason {
+    expect match reason {
+      :negative(from, to) => rows[from][to] < 0
+      :not_zero_to_itself(setting) => rows[setting][setting] != 0
+      :not_symmetric(from, to) => rows[from][to] != rows[to][from]
+      :shortcut(from, via, to) => rows[from][via] + rows[via][to] < rows[from][to]
+      :wrong_row_size(_) | :too_far_apart => false
+    }
+  }
+}

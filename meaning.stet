@@ -27,6 +27,63 @@ pub spec fn gap(a: [Int], b: [Int], axes: Int) -> Int {
   range_list(0, axes).sum(axis => (item(a, axis) - item(b, axis)).abs())
 }
 
+proof fn gap_is_symmetric(a: [Int], b: [Int], axes: Int) {
+  about gap(a, b, axes)
+  claim gap(a, b, axes) >= 0 and gap(a, b, axes) == gap(b, a, axes)
+}
+
+proof fn gap_has_no_shortcut(a: [Int], b: [Int], c: [Int], axes: Int) {
+  about gap(a, b, axes), gap(b, c, axes)
+  claim gap(a, c, axes) <= gap(a, b, axes) + gap(b, c, axes)
+}
+
+pub spec fn rows_of(distances: Distances) -> [List<Int>] {
+  match distances {
+    :matrix(rows) | :points(rows) => rows
+  }
+}
+
+// Whether a matrix is square, or points have the same axes and fit in a box that an Int can span.
+pub spec fn is_well_formed(distances: Distances) -> Bool {
+  match distances {
+    :matrix(rows) => is_square(rows)
+    :points(points) => fit_in_a_box(points)
+  }
+}
+
+pub spec fn is_square(rows: [List<Int>]) -> Bool {
+  every row in rows { row.size == rows.size }
+}
+
+pub spec fn fit_in_a_box(points: [List<Int>]) -> Bool {
+  first = points.first() else return true
+  (every point in points { point.size == first.size })
+    and box_span(points, first.size) <= Int.max_value()
+}
+
+// The distance across the box that holds the points, along their first few axes.
+pub spec fn box_span(points: [List<Int>], axes: Int) -> Int {
+  range_list(0, axes).sum(axis => box_width(points, axis))
+}
+
+pub spec fn box_width(points: [List<Int>], axis: Int) -> Int {
+  coordinates = points.map(point => item(point, axis))
+  (coordinates.max() else 0) - (coordinates.min() else 0)
+}
+
+// Whether a distance is 0 to the same setting, never negative, the same back, and has no shortcut.
+pub spec fn obeys_distance_laws(distances: Distances) -> Bool {
+  count = rows_of(distances).size
+  every from in 0..count {
+    distance_of(distances, from, from) == 0 and every to in 0..count {
+      direct = distance_of(distances, from, to)
+      direct >= 0 and direct == distance_of(distances, to, from) and every via in 0..count {
+        direct <= distance_of(distances, from, via) + distance_of(distances, via, to)
+      }
+    }
+  }
+}
+
 pub spec fn noise_of(problem: Problem, metric: Int) -> Int {
   problem.metrics.get(metric)?.noise else 0
 }
