@@ -79,8 +79,7 @@ pub type Explorer {
   // The first one that was found. After it, nothing is vouched for, proposed or recommended.
   stopped_by: Contradiction? = none,
 }
-  claim @problem.metrics.get(@goal_metric) is some(named)
-    and (@problem.goal == :maximize(named.name) or @problem.goal == :minimize(named.name))
+  claim @problem.metrics.get(@goal_metric) is some(named) and @problem.goal.names(named)
   claim @problem.is_sensible()
   claim @settings.size == @problem.distances.setting_count()
   claim every setting, known in @settings { known.has_evidence_of(@problem, setting, @history) }
@@ -96,7 +95,10 @@ pub type Explorer {
   claim if @stopped_by is some(reason) { reason.is_real(@problem, @history) }
 
 export fn Explorer.new(take problem: Problem) -> Explorer fails BadProblem {
-  claim if succeeds { result.problem == old problem and result.history.is_empty() }
+  spec given = old problem
+
+  claim succeeds == (given.is_sensible() and any named in given.metrics { given.goal.names(named) })
+  claim if succeeds { result.problem == given and result.history.is_empty() }
 
   problem.validate()
   goal_metric = problem.goal_metric()

@@ -2,7 +2,7 @@
 
 import ./meaning {
   box_span, box_width, distance_of, fit_in_a_box, gap, is_square, is_well_formed,
-  obeys_distance_laws,
+  obeys_distance_laws, rows_of,
 }
 
 pub type Distances =
@@ -37,6 +37,8 @@ pub BadDistances is Shown {
 }
 
 pub fn Distances.setting_count(self) -> Size {
+  claim result == rows_of(self).size
+
   match self {
     :matrix(rows) | :points(rows) => rows.size
   }

@@ -84,6 +84,10 @@ pub spec fn obeys_distance_laws(distances: Distances) -> Bool {
   }
 }
 
+pub spec fn is_setting(problem: Problem, setting: Int) -> Bool {
+  0 <= setting < rows_of(problem.distances).size
+}
+
 pub spec fn noise_of(problem: Problem, metric: Int) -> Int {
   problem.metrics.get(metric)?.noise else 0
 }

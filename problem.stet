@@ -1,7 +1,7 @@
 // What the user states before exploring, and what that makes of an observation.
 
 import ./distances { BadDistances, Distances }
-import ./meaning { distance_of, shows_safe }
+import ./meaning { is_setting, is_well_formed, obeys_distance_laws, shows_safe }
 import ./metric { Interval, Metric }
 
 // Everything that you state about a system. The explorer is only as safe as this is true.
@@ -67,7 +67,7 @@ pub BadProblem is Shown {
 }
 
 pub fn Problem.validate(self) fails BadProblem {
-  claim if succeeds { @is_sensible() }
+  claim succeeds == @is_sensible()
 
   if @trials_per_setting < 1 { fail :no_trials_allowed }
   if @known_safe.is_empty() { fail :no_safe_setting }
@@ -93,7 +93,11 @@ pub fn Problem.goal_metric(self) -> Size fails BadProblem {
   @metrics.find_where(metric => metric.name == name) else fail :unknown_goal(name)
 }
 
-pub fn Problem.has_setting(self, setting: Int) -> Bool { 0 <= setting < @distances.setting_count() }
+pub fn Problem.has_setting(self, setting: Int) -> Bool {
+  claim result == is_setting(self, setting)
+
+  0 <= setting < @distances.setting_count()
+}
 
 // One trial of a setting, with a reading for each metric, in the order of the problem's metrics.
 pub data Observation { setting: Int, readings: List<Int> }
@@ -115,13 +119,21 @@ pub fn Problem.vouches(self, observation: Observation, setting: Int) -> Bool {
   true
 }
 
-// The part of what `validate` checks that the proofs rely on.
+// All that's asked of a problem, apart from its goal.
 pub spec fn Problem.is_sensible(self) -> Bool {
   @trials_per_setting >= 1
     and not @known_safe.is_empty()
-    and (every declared in @known_safe { @has_setting(declared) })
-    and (every metric in @metrics { metric.noise >= 0 and metric.slope >= 0 })
-    and every setting in 0..@distances.setting_count() {
-      distance_of(@distances, setting, setting) == 0
+    and (every declared in @known_safe { is_setting(self, declared) })
+    and is_well_formed(@distances)
+    and obeys_distance_laws(@distances)
+    and every at, metric in @metrics {
+      metric.noise >= 0
+        and metric.slope >= 0
+        and not (metric.limit is :between(low, high) and low > high)
+        and every before in 0..at { @metrics[before].name != metric.name }
     }
+}
+
+pub spec fn Goal.names(self, metric: Metric) -> Bool {
+  self == :maximize(metric.name) or self == :minimize(metric.name)
 }
