@@ -3,11 +3,17 @@
 
 pub module
 
+// A call that panicked or hung would do so in the middle of a live trial.
+must not panic
+must terminate
+must be proved
+
 import ./contradiction
 import ./distances
 import ./knowledge { Knowledge, advance_targets, is_next_target, is_target }
 import ./meaning {
-  ceiling, change, floor, is_consistent, is_in_region, may_add, may_exceed, shows_safe, trials_of,
+  ceiling, change, floor, is_consistent, is_in_region, is_observation, may_add, may_exceed,
+  shows_safe, trials_of,
 }
 import ./metric
 import ./problem
@@ -81,6 +87,7 @@ pub type Explorer {
 }
   claim @problem.metrics.get(@goal_metric) is some(named) and @problem.goal.names(named)
   claim @problem.is_sensible()
+  claim every seen in @history { is_observation(@problem, seen) }
   claim @settings.size == @problem.distances.setting_count()
   claim every setting, known in @settings { known.has_evidence_of(@problem, setting, @history) }
   claim every setting, known in @settings { known.has_results_of(@problem, setting, @history) }
@@ -220,7 +227,7 @@ fn Explorer.improvement(self, best: Recommendation) -> Proposal? {
     none => @has_no_improvement(best.setting)
   }
 
-  setting = try @most_promising(@available().filter(other => @could_improve(other, best)))
+  setting = try @most_promising(@improvements(best))
   @propose(setting, :improve)
 }
 
@@ -254,6 +261,8 @@ fn Explorer.propose(self, setting: Int, purpose: Purpose) -> Proposal {
 
 // The first of the candidates whose best case is best.
 fn Explorer.most_promising(self, candidates: [Int]) -> Int? {
+  proved require every setting in candidates { 0 <= setting < @settings.size }
+
   claim if result is some(chosen) { candidates.has(chosen) } else { candidates.is_empty() }
 
   var leader = try candidates.first()
@@ -271,12 +280,37 @@ fn Explorer.available(self) -> List<Int> {
   @safe_settings().filter(setting => @settings[setting].trials < @problem.trials_per_setting)
 }
 
+// Those of them that could be better than the recommendation.
+fn Explorer.improvements(self, best: Recommendation) -> List<Int> {
+  proved require @justifies(best)
+
+  claim every other: Int {
+    result.has(other) == (@may_try(other) and @may_beat(other, best.setting))
+  }
+
+  available = @available()
+  var found = List<Int>()
+  for at, setting in available {
+    invariant every other: Int {
+      found.has(other) == (available[..at].has(other) and @may_beat(other, best.setting))
+    }
+
+    if @could_improve(setting, best) { found.push(setting) }
+  }
+
+  found
+}
+
 fn Explorer.best_case(self, setting: Int) -> i128 {
+  proved require 0 <= setting < @settings.size
+
   @problem.goal.best_case(@settings[setting].outcomes[@goal_metric])
 }
 
 fn Explorer.could_improve(self, setting: Int, best: Recommendation) -> Bool {
-  claim if @justifies(best) { result == @may_beat(setting, best.setting) }
+  proved require @justifies(best) and @is_known_safe(setting)
+
+  claim result == @may_beat(setting, best.setting)
 
   measured = @problem.metrics[@goal_metric]
   if measured.slope <= 0 or @problem.distances.between(best.setting, setting) <= 0 { return false }

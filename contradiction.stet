@@ -1,6 +1,6 @@
 // Finds observations that can't be true if the problem is.
 
-import ./meaning { disagree, fits, shows_unsafe }
+import ./meaning { disagree, fits, is_observation, is_setting, is_well_formed, shows_unsafe }
 import ./problem { Observation, Problem }
 
 // A pair of facts that can't both be true within the bounds of the metric that's named.
@@ -23,6 +23,11 @@ pub Contradiction is Shown {
 
 // What a new observation contradicts: the oldest observation that it can, or else a declaration.
 pub fn find(problem: Problem, history: [Observation], later: Observation) -> Contradiction? {
+  proved require is_well_formed(problem.distances)
+  proved require every seen in history { is_observation(problem, seen) }
+  proved require is_observation(problem, later)
+  proved require every declared in problem.known_safe { is_setting(problem, declared) }
+
   claim (result is none) == fits(problem, history, later)
   claim if result is some(found) { found.is_real(problem, history + [later]) }
 
@@ -42,6 +47,9 @@ pub fn find(problem: Problem, history: [Observation], later: Observation) -> Con
 }
 
 fn too_steep_metric(problem: Problem, a: Observation, b: Observation) -> Size? {
+  proved require is_well_formed(problem.distances)
+  proved require is_observation(problem, a) and is_observation(problem, b)
+
   claim match result {
     some(at) => at < problem.metrics.size and disagree(problem, at, a, b)
     none => every at in 0..problem.metrics.size { not disagree(problem, at, a, b) }
@@ -57,6 +65,9 @@ fn too_steep_metric(problem: Problem, a: Observation, b: Observation) -> Size? {
 
 // A metric that the observation shows to be beyond its limit at a setting, whatever the noise was.
 fn breached_metric(problem: Problem, observation: Observation, setting: Int) -> Size? {
+  proved require is_well_formed(problem.distances)
+  proved require is_observation(problem, observation) and is_setting(problem, setting)
+
   claim match result {
     some(at) => at < problem.metrics.size and shows_unsafe(problem, at, observation, setting)
     none => every at in 0..problem.metrics.size {

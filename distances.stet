@@ -1,7 +1,7 @@
 // The settings, which are numbered from 0, and how far apart they are.
 
 import ./meaning {
-  box_span, box_width, distance_of, fit_in_a_box, gap, is_square, is_well_formed,
+  box_span, box_width, distance_of, fit_in_a_box, gap, is_square, is_well_formed, item,
   obeys_distance_laws, rows_of,
 }
 
@@ -44,21 +44,35 @@ pub fn Distances.setting_count(self) -> Size {
   }
 }
 
-// The distances have to have passed `validate`.
 pub fn Distances.between(self, from: Int, to: Int) -> Int {
+  proved require is_well_formed(self)
+  proved require 0 <= from < rows_of(self).size and 0 <= to < rows_of(self).size
+
   claim result == distance_of(self, from, to)
 
   match self {
     :matrix(rows) => rows[from][to]
-    :points(points) => manhattan(points[from], points[to])
+    :points(points) => {
+      proof gap_fits_in_the_box(points, from, to, points[from].size)
+      manhattan(points[from], points[to])
+    }
   }
 }
 
 fn manhattan(a: [Int], b: [Int]) -> Int {
+  proved require a.size == b.size and gap(a, b, a.size) <= Int.max_value()
+
   claim result == gap(a, b, a.size)
 
   var total = 0
-  for axis, coordinate in a { total += (coordinate - b[axis]).abs() }
+  for axis, coordinate in a {
+    invariant total == gap(a, b, axis)
+
+    prove total + (coordinate - b[axis]).abs() == gap(a, b, axis + 1)
+    prove gap(a, b, axis + 1) <= gap(a, b, a.size)
+    total += (coordinate - b[axis]).abs()
+  }
+
   total
 }
 
@@ -160,4 +174,14 @@ proof fn points_obey_the_laws(distances: Distances) {
   require distances is :points(_)
 
   claim if is_well_formed(distances) { obeys_distance_laws(distances) }
+}
+
+proof fn gap_fits_in_the_box(points: [List<Int>], from: Int, to: Int, axes: Int) {
+  require 0 <= from < points.size and 0 <= to < points.size
+
+  claim gap(points[from], points[to], axes) <= box_span(points, axes)
+
+  prove every axis in 0..axes {
+    (item(points[from], axis) - item(points[to], axis)).abs() <= box_width(points, axis)
+  }
 }

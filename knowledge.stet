@@ -1,6 +1,9 @@
 // A running summary of what's known about one setting, so that no decision has to read the history.
 
-import ./meaning { ceiling, distance_of, floor, may_clear, shows_safe, trials_of }
+import ./meaning {
+  ceiling, distance_of, floor, is_observation, is_setting, is_well_formed, may_clear, rows_of,
+  shows_safe, trials_of,
+}
 import ./metric { Interval, unknown }
 import ./problem { Observation, Problem }
 
@@ -24,14 +27,13 @@ pub fn Knowledge.new(problem: Problem, setting: Int) -> Knowledge {
 pub fn Knowledge.learn(edit self, problem: Problem, setting: Int, history: [Observation]) {
   require not history.is_empty()
   spec earlier = history[..history.size - 1]
+  proved require is_well_formed(problem.distances) and is_setting(problem, setting)
+  proved require is_observation(problem, history[history.size - 1])
+  proved require @has_evidence_of(problem, setting, earlier)
+  proved require @has_results_of(problem, setting, earlier)
 
-  claim if (old self).has_evidence_of(problem, setting, earlier) {
-    @has_evidence_of(problem, setting, history)
-  }
-
-  claim if (old self).has_results_of(problem, setting, earlier) {
-    @has_results_of(problem, setting, history)
-  }
+  claim @has_evidence_of(problem, setting, history)
+  claim @has_results_of(problem, setting, history)
 
   latest = history.size - 1
   observation = history[latest]
@@ -48,6 +50,8 @@ pub fn Knowledge.is_safe(self) -> Bool { @is_declared_safe or @voucher is not no
 
 // Whether a trial of this setting could vouch for one at this distance.
 fn Knowledge.could_vouch(self, problem: Problem, distance: Int) -> Bool {
+  proved require @outcomes.size == problem.metrics.size
+
   claim result == @may_vouch(problem, distance)
 
   for at, metric in problem.metrics {
@@ -62,6 +66,7 @@ fn Knowledge.could_vouch(self, problem: Problem, distance: Int) -> Bool {
 // passed never needs a second look, and a whole exploration passes each pair of settings just once.
 pub fn advance_targets(edit targets: [Size], problem: Problem, settings: [Knowledge]) {
   require targets.size == settings.size
+  proved require covers(problem, settings)
 
   claim every setting, known in settings {
     if known.is_safe() {
@@ -79,6 +84,8 @@ pub fn advance_targets(edit targets: [Size], problem: Problem, settings: [Knowle
 }
 
 fn next_target(problem: Problem, settings: [Knowledge], setting: Int, start: Size) -> Size {
+  proved require covers(problem, settings) and 0 <= setting < settings.size
+
   claim is_next_target(problem, settings, setting, start, result)
 
   for target in start..settings.size {
@@ -88,6 +95,13 @@ fn next_target(problem: Problem, settings: [Knowledge], setting: Int, start: Siz
   }
 
   settings.size
+}
+
+// Whether there's a distance for each pair of settings, and a summary of each setting and metric.
+pub spec fn covers(problem: Problem, settings: [Knowledge]) -> Bool {
+  is_well_formed(problem.distances)
+    and settings.size == rows_of(problem.distances).size
+    and every known in settings { known.outcomes.size == problem.metrics.size }
 }
 
 // Whether this rightly says why the setting is safe, or that nothing shows it to be.

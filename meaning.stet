@@ -88,6 +88,10 @@ pub spec fn is_setting(problem: Problem, setting: Int) -> Bool {
   0 <= setting < rows_of(problem.distances).size
 }
 
+pub spec fn is_observation(problem: Problem, seen: Observation) -> Bool {
+  is_setting(problem, seen.setting) and seen.readings.size == problem.metrics.size
+}
+
 pub spec fn noise_of(problem: Problem, metric: Int) -> Int {
   problem.metrics.get(metric)?.noise else 0
 }

@@ -1,7 +1,7 @@
 // What the user states before exploring, and what that makes of an observation.
 
 import ./distances { BadDistances, Distances }
-import ./meaning { is_setting, is_well_formed, obeys_distance_laws, shows_safe }
+import ./meaning { is_observation, is_setting, is_well_formed, obeys_distance_laws, shows_safe }
 import ./metric { Interval, Metric }
 
 // Everything that you state about a system. The explorer is only as safe as this is true.
@@ -108,6 +108,9 @@ pub Observation is Shown {
 
 // Whether this observation alone shows that a setting is within every limit.
 pub fn Problem.vouches(self, observation: Observation, setting: Int) -> Bool {
+  proved require is_well_formed(@distances)
+  proved require is_observation(self, observation) and is_setting(self, setting)
+
   claim result == shows_safe(self, observation, setting)
 
   distance = @distances.between(observation.setting, setting)

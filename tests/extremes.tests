@@ -1,4 +1,4 @@
-// The proofs are about calls that return, so these look for one that doesn't.
+// The largest and smallest numbers, run through the built code.
 
 import cautious { Explorer, Limit, Metric, Problem }
 import random { Rng }
