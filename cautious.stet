@@ -12,8 +12,8 @@ import ./contradiction
 import ./distances
 import ./knowledge { Knowledge, advance_targets, is_next_target, is_target }
 import ./meaning {
-  ceiling, change, floor, is_consistent, is_in_region, is_observation, may_add, may_exceed,
-  shows_safe, trials_of,
+  ceiling, change, floor, is_consistent, is_first_voucher, is_in_region, is_observation, may_add,
+  may_exceed, trials_of,
 }
 import ./metric
 import ./problem
@@ -100,6 +100,7 @@ pub type Explorer {
   }
   claim (@stopped_by is none) == is_consistent(@problem, @history)
   claim if @stopped_by is some(reason) { reason.is_real(@problem, @history) }
+  claim if @stopped_by is some(reason) { reason.is_first(@problem, @history) }
 
 export fn Explorer.new(take problem: Problem) -> Explorer fails BadProblem {
   spec given = old problem
@@ -150,7 +151,7 @@ export fn Explorer.next(self) -> Step {
     :trial(proposal) => @permits(proposal) and @is_useful(proposal, @recommendation())
     :finished(chosen) =>
       @recommendation() == chosen and @has_no_improvement(chosen.setting) and @has_no_expansion()
-    :stopped(reason) => reason.is_real(@problem, @history)
+    :stopped(reason) => @contradiction() == reason and reason.is_real(@problem, @history)
   }
 
   if @stopped_by is some(reason) { return :stopped(reason) }
@@ -211,7 +212,14 @@ export fn Explorer.safe_settings(self) -> List<Int> {
 }
 
 // What stopped the exploration, if anything has.
-export fn Explorer.contradiction(self) -> Contradiction? { @stopped_by }
+export fn Explorer.contradiction(self) -> Contradiction? {
+  claim (result is none) == is_consistent(@problem, @history)
+  claim if result is some(reason) {
+    reason.is_real(@problem, @history) and reason.is_first(@problem, @history)
+  }
+
+  @stopped_by
+}
 
 // Everything that was observed, oldest first. To resume after a restart, save these and give them
 // to a new explorer.
@@ -332,7 +340,9 @@ pub spec fn Explorer.is_known_safe(self, setting: Int) -> Bool {
 pub spec fn Explorer.supports(self, evidence: Evidence, setting: Int) -> Bool {
   @is_known_safe(setting) and match evidence {
     :declared => @problem.known_safe.has(setting)
-    :vouched_by(seen) => @history.has(seen) and shows_safe(@problem, seen, setting)
+    :vouched_by(seen) => not @problem.known_safe.has(setting) and any at, given in @history {
+      given == seen and is_first_voucher(@problem, @history, at, setting)
+    }
   }
 }
 

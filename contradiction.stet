@@ -1,6 +1,8 @@
 // Finds observations that can't be true if the problem is.
 
-import ./meaning { disagree, fits, is_observation, is_setting, is_well_formed, shows_unsafe }
+import ./meaning {
+  agree, disagree, fits, is_consistent, is_observation, is_setting, is_well_formed, shows_unsafe,
+}
 import ./problem { Observation, Problem }
 
 // A pair of facts that can't both be true within the bounds of the metric that's named.
@@ -30,6 +32,7 @@ pub fn find(problem: Problem, history: [Observation], later: Observation) -> Con
 
   claim (result is none) == fits(problem, history, later)
   claim if result is some(found) { found.is_real(problem, history + [later]) }
+  claim if result is some(found) { found.is_oldest_for(problem, history, later) }
 
   for earlier in history {
     if too_steep_metric(problem, earlier, later) is some(at) {
@@ -52,7 +55,7 @@ fn too_steep_metric(problem: Problem, a: Observation, b: Observation) -> Size? {
 
   claim match result {
     some(at) => at < problem.metrics.size and disagree(problem, at, a, b)
-    none => every at in 0..problem.metrics.size { not disagree(problem, at, a, b) }
+    none => agree(problem, a, b)
   }
 
   distance = problem.distances.between(a.setting, b.setting)
@@ -97,5 +100,33 @@ pub spec fn Contradiction.is_real(self, problem: Problem, history: [Observation]
       and any at, metric in problem.metrics {
         metric.name == name and shows_unsafe(problem, at, seen, declared)
       }
+  }
+}
+
+// Whether this is the pair to report for the first observation that caused a contradiction.
+pub spec fn Contradiction.is_first(self, problem: Problem, history: [Observation]) -> Bool {
+  latest = history.last() else return false
+  earlier = history[..history.size - 1]
+  if is_consistent(problem, earlier) {
+    @is_oldest_for(problem, earlier, latest)
+  } else {
+    @is_first(problem, earlier)
+  }
+}
+
+// Whether one half is the latest observation, and that agrees with all that are older than the
+// other half. A declaration comes after every observation.
+pub spec fn Contradiction.is_oldest_for(
+  self,
+  problem: Problem,
+  history: [Observation],
+  latest: Observation,
+) -> Bool {
+  match self {
+    :too_steep(_, earlier, later) => later == latest and any at, seen in history {
+      seen == earlier and every before in 0..at { agree(problem, history[before], latest) }
+    }
+    :not_safe(_, _, later) => later == latest
+      and every seen in history { agree(problem, seen, latest) }
   }
 }

@@ -1,8 +1,8 @@
 // A running summary of what's known about one setting, so that no decision has to read the history.
 
 import ./meaning {
-  ceiling, distance_of, floor, is_observation, is_setting, is_well_formed, may_clear, rows_of,
-  shows_safe, trials_of,
+  ceiling, distance_of, floor, is_first_voucher, is_observation, is_setting, is_well_formed,
+  may_clear, rows_of, shows_safe, trials_of,
 }
 import ./metric { Interval, unknown }
 import ./problem { Observation, Problem }
@@ -112,7 +112,7 @@ pub spec fn Knowledge.has_evidence_of(
   history: [Observation],
 ) -> Bool {
   @is_declared_safe == problem.known_safe.has(setting) and match @voucher {
-    some(at) => at < history.size and shows_safe(problem, history[at], setting)
+    some(at) => is_first_voucher(problem, history, at, setting)
     none => every seen in history { not shows_safe(problem, seen, setting) }
   }
 }

@@ -139,6 +139,18 @@ pub spec fn shows_safe(problem: Problem, seen: Observation, setting: Int) -> Boo
   }
 }
 
+// Whether the observation at this position is the first that shows the setting to be safe.
+pub spec fn is_first_voucher(
+  problem: Problem,
+  history: [Observation],
+  at: Int,
+  setting: Int,
+) -> Bool {
+  0 <= at < history.size
+    and shows_safe(problem, history[at], setting)
+    and every before in 0..at { not shows_safe(problem, history[before], setting) }
+}
+
 pub spec fn is_in_region(problem: Problem, history: [Observation], setting: Int) -> Bool {
   problem.known_safe.has(setting) or any seen in history { shows_safe(problem, seen, setting) }
 }
@@ -154,6 +166,10 @@ pub spec fn disagree(
   noise = noise_of(problem, metric)
   reading + noise < lowest(problem, metric, earlier, later.setting)
     or reading - noise > highest(problem, metric, earlier, later.setting)
+}
+
+pub spec fn agree(problem: Problem, earlier: Observation, later: Observation) -> Bool {
+  every metric in 0..problem.metrics.size { not disagree(problem, metric, earlier, later) }
 }
 
 pub spec fn shows_unsafe(problem: Problem, metric: Int, seen: Observation, setting: Int) -> Bool {
