@@ -13,7 +13,7 @@ import ./distances
 import ./knowledge { Knowledge, advance_targets, is_next_target, is_target }
 import ./meaning {
   ceiling, change, floor, is_consistent, is_first_voucher, is_in_region, is_observation, may_add,
-  may_exceed, trials_of,
+  may_exceed, ranks_first, trials_of,
 }
 import ./metric
 import ./problem
@@ -154,6 +154,8 @@ export fn Explorer.next(self) -> Step {
     :stopped(reason) => @contradiction() == reason and reason.is_real(@problem, @history)
   }
 
+  claim if result is :trial(proposal) { @goes_first(proposal, @recommendation()) }
+
   if @stopped_by is some(reason) { return :stopped(reason) }
   best = @recommendation() else return :trial(@propose(@problem.known_safe[0], :improve))
   if @improvement(best) is some(proposal) { return :trial(proposal) }
@@ -167,7 +169,8 @@ export fn Explorer.recommendation(self) -> Recommendation? {
   claim if result is some(chosen) { @justifies(chosen) }
   claim every other in 0..@settings.size {
     if @is_known_safe(other) and trials_of(@history, other) > 0 {
-      result is some(chosen) and @worst_score(chosen.setting) >= @worst_score(other)
+      result is some(chosen)
+        and ranks_first(chosen.setting, @worst_score(chosen.setting), other, @worst_score(other))
     }
   }
 
@@ -201,10 +204,13 @@ export fn Explorer.evidence(self, setting: Int) -> Evidence? {
 // The settings that have evidence, in order.
 export fn Explorer.safe_settings(self) -> List<Int> {
   claim every setting: Int { result.has(setting) == @is_known_safe(setting) }
+  claim result.is_sorted()
 
   if @stopped_by is not none { return [] }
   var safe = List<Int>()
   for setting, known in @settings {
+    invariant safe.is_sorted() and every other in safe { other < setting }
+
     if known.is_safe() { safe.push(setting) }
   }
 
@@ -232,6 +238,7 @@ fn Explorer.improvement(self, best: Recommendation) -> Proposal? {
     some(proposal) => @permits(proposal)
       and proposal.purpose is :improve
       and @may_beat(proposal.setting, best.setting)
+      and @leads_improvements(proposal.setting, best.setting)
     none => @has_no_improvement(best.setting)
   }
 
@@ -243,8 +250,10 @@ fn Explorer.expansion(self) -> Proposal? {
   proved require @stopped_by is none
 
   claim match result {
-    some(proposal) =>
-      @permits(proposal) and proposal.purpose is :expand(_) and @is_useful(proposal, none)
+    some(proposal) => @permits(proposal)
+      and proposal.purpose is :expand(_)
+      and @is_useful(proposal, none)
+      and @leads_expansions(proposal.setting)
     none => @has_no_expansion()
   }
 
@@ -267,15 +276,24 @@ fn Explorer.propose(self, setting: Int, purpose: Purpose) -> Proposal {
   Proposal { setting, purpose, evidence }
 }
 
-// The first of the candidates whose best case is best.
+// The candidate whose best case is best, or the lowest of those that tie.
 fn Explorer.most_promising(self, candidates: [Int]) -> Int? {
   proved require every setting in candidates { 0 <= setting < @settings.size }
 
   claim if result is some(chosen) { candidates.has(chosen) } else { candidates.is_empty() }
+  claim if result is some(chosen) {
+    every other in candidates { @outranks(chosen, other) }
+  }
 
   var leader = try candidates.first()
-  for setting in candidates {
-    if @problem.goal.is_better(@best_case(setting), @best_case(leader)) { leader = setting }
+  for at, setting in candidates {
+    invariant candidates.has(leader)
+      and every other in candidates[..at] { @outranks(leader, other) }
+
+    (hoped, leading) = (@best_case(setting), @best_case(leader))
+    if @problem.goal.is_better(hoped, leading) or (hoped == leading and setting < leader) {
+      leader = setting
+    }
   }
 
   leader
@@ -311,6 +329,8 @@ fn Explorer.improvements(self, best: Recommendation) -> List<Int> {
 
 fn Explorer.best_case(self, setting: Int) -> i128 {
   proved require 0 <= setting < @settings.size
+
+  claim @best_score(setting) == if @problem.goal is :maximize(_) { result } else { -result }
 
   @problem.goal.best_case(@settings[setting].outcomes[@goal_metric])
 }
@@ -380,11 +400,13 @@ pub spec fn Explorer.may_beat(self, setting: Int, rival: Int) -> Bool {
   }
 }
 
+// Whether a trial may serve its purpose, and its target is the lowest that it may add.
 pub spec fn Explorer.is_useful(self, proposal: Proposal, best: Recommendation?) -> Bool {
   match proposal.purpose {
     :improve => if best is some(rival) { @may_beat(proposal.setting, rival.setting) } else { true }
-    :expand(target) =>
-      0 <= target < @settings.size and may_add(@problem, @history, proposal.setting, target)
+    :expand(target) => 0 <= target < @settings.size
+      and may_add(@problem, @history, proposal.setting, target)
+      and every lower in 0..target { not may_add(@problem, @history, proposal.setting, lower) }
   }
 }
 
@@ -402,4 +424,35 @@ pub spec fn Explorer.has_no_expansion(self) -> Bool {
       every target in 0..@settings.size { not may_add(@problem, @history, setting, target) }
     }
   }
+}
+
+// Whether no other trial should be proposed before this one.
+pub spec fn Explorer.goes_first(self, proposal: Proposal, best: Recommendation?) -> Bool {
+  rival = best
+    else return proposal.purpose is :improve and @problem.known_safe.first() == proposal.setting
+
+  match proposal.purpose {
+    :improve => @leads_improvements(proposal.setting, rival.setting)
+    :expand(_) => @has_no_improvement(rival.setting) and @leads_expansions(proposal.setting)
+  }
+}
+
+pub spec fn Explorer.leads_improvements(self, setting: Int, best: Int) -> Bool {
+  every other in 0..@settings.size {
+    if @may_try(other) and @may_beat(other, best) { @outranks(setting, other) }
+  }
+}
+
+pub spec fn Explorer.leads_expansions(self, setting: Int) -> Bool {
+  every other in 0..@settings.size {
+    every target in 0..@settings.size {
+      if @may_try(other) and may_add(@problem, @history, other, target) {
+        @outranks(setting, other)
+      }
+    }
+  }
+}
+
+pub spec fn Explorer.outranks(self, setting: Int, other: Int) -> Bool {
+  ranks_first(setting, @best_score(setting), other, @best_score(other))
 }

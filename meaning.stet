@@ -249,3 +249,8 @@ pub spec fn may_add(problem: Problem, history: [Observation], setting: Int, targ
     )
   }
 }
+
+// The higher score wins, and a tie goes to the setting with the lower number.
+pub spec fn ranks_first(setting: Int, score: Int, other: Int, other_score: Int) -> Bool {
+  score > other_score or (score == other_score and setting <= other)
+}
