@@ -1,7 +1,7 @@
 // What can't happen to the real system, if what the user stated about it is true. This file is only
 // here for its proofs. `truth` has each metric's true outcome at each setting.
 
-import ./cautious { Explorer }
+import ./cautious { Explorer, Recommendation }
 import ./meaning {
   ceiling, change, floor, highest, is_in_region, item, lowest, may_add, noise_of, shows_safe,
   trials_of,
@@ -25,6 +25,19 @@ pub proof fn there_is_no_false_alarm(explorer: Explorer, truth: [List<Int>]) {
   require is_true(explorer.problem, explorer.observations(), truth)
 
   claim if explorer.next() returns step { step is not :stopped(_) }
+}
+
+pub proof fn the_true_outcome_is_in_the_range(explorer: Explorer, truth: [List<Int>]) {
+  require is_true(explorer.problem, explorer.observations(), truth)
+
+  claim if explorer.recommendation() is some(best) { is_accurate(explorer, truth, best) }
+  claim if explorer.next() returns step and step is :finished(best) {
+    is_accurate(explorer, truth, best)
+  }
+
+  chosen = explorer.recommendation() else return
+  history = explorer.observations()
+  truth_is_bracketed(explorer.problem, history, truth, explorer.goal_metric, chosen.setting)
 }
 
 pub proof fn no_safe_setting_is_much_better(explorer: Explorer, truth: [List<Int>], other: Int) {
@@ -79,6 +92,12 @@ spec fn score(explorer: Explorer, truth: [List<Int>], setting: Int) -> Int {
     :maximize(_) => outcome(truth, explorer.goal_metric, setting)
     :minimize(_) => -outcome(truth, explorer.goal_metric, setting)
   }
+}
+
+// Whether the range holds the true outcome, and is no wider than one reading's noise makes it.
+spec fn is_accurate(explorer: Explorer, truth: [List<Int>], best: Recommendation) -> Bool {
+  best.outcome.low <= outcome(truth, explorer.goal_metric, best.setting) <= best.outcome.high
+    and best.outcome.high - best.outcome.low <= 2 * noise_of(explorer.problem, explorer.goal_metric)
 }
 
 spec fn is_safe(problem: Problem, truth: [List<Int>], setting: Int) -> Bool {
