@@ -1,10 +1,12 @@
-// What can't happen to the real system, if what the user stated about it is true. This file is only
-// here for its proofs. `truth` has each metric's true outcome at each setting.
+// What's proved of a whole exploration, and of the real system. This file is only here for its
+// proofs. `truth` has each metric's true outcome at each setting.
 
-import ./cautious { Explorer, Recommendation }
+part proofs/ending
+
+import ./cautious { BadObservation, Explorer, Recommendation }
 import ./meaning {
   ceiling, change, floor, highest, is_in_region, item, lowest, may_add, noise_of, shows_safe,
-  trials_of,
+  trials_of, rows_of, is_setting,
 }
 import ./problem { Observation, Problem }
 
