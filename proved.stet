@@ -1,12 +1,13 @@
 // What's proved of a whole exploration, and of the real system. This file is only here for its
 // proofs. `truth` has each metric's true outcome at each setting.
 
-part proofs/ending
+part proofs/ending, proofs/explanation
 
 import ./cautious { BadObservation, Explorer, Recommendation }
 import ./meaning {
-  ceiling, change, floor, highest, is_in_region, item, lowest, may_add, noise_of, shows_safe,
-  trials_of, rows_of, is_setting,
+  ceiling, change, disagree, distance_of, floor, highest, is_consistent, is_in_region, is_setting,
+  is_too_high, is_too_low, item, limit_of, lowest, may_add, noise_of, rows_of, shows_safe,
+  shows_unsafe, trials_of,
 }
 import ./problem { Observation, Problem }
 
@@ -27,6 +28,20 @@ pub proof fn there_is_no_false_alarm(explorer: Explorer, truth: [List<Int>]) {
   require is_true(explorer.problem, explorer.observations(), truth)
 
   claim if explorer.next() returns step { step is not :stopped(_) }
+}
+
+// Comparing pairs is enough: while no pair conflicts, some system fits all that was stated and
+// seen.
+pub proof fn no_contradiction_is_missed(explorer: Explorer) {
+  spec history = explorer.observations()
+
+  claim if explorer.next() is not :stopped(_) {
+    is_true(explorer.problem, history, explanation(explorer.problem, history))
+  }
+
+  if explorer.contradiction() is none {
+    explanation_is_true(explorer.problem, explorer.observations())
+  }
 }
 
 pub proof fn the_true_outcome_is_in_the_range(explorer: Explorer, truth: [List<Int>]) {
@@ -69,7 +84,7 @@ pub proof fn no_trial_would_enlarge_the_region(
 ) {
   require is_true(explorer.problem, explorer.observations(), truth)
   require explorer.may_try(skipped.setting) and is_within_noise(explorer.problem, skipped, truth)
-  require explorer.problem.has_setting(target) and shows_safe(explorer.problem, skipped, target)
+  require is_setting(explorer.problem, target) and shows_safe(explorer.problem, skipped, target)
 
   claim if explorer.next() returns step and step is :finished(_) { explorer.is_known_safe(target) }
 
@@ -121,7 +136,7 @@ spec fn is_true(problem: Problem, history: [Observation], truth: [List<Int>]) ->
 }
 
 spec fn obeys_slopes(problem: Problem, truth: [List<Int>]) -> Bool {
-  count = problem.distances.setting_count()
+  count = rows_of(problem.distances).size
   every metric in 0..problem.metrics.size {
     every a in 0..count {
       every b in 0..count {
@@ -133,7 +148,7 @@ spec fn obeys_slopes(problem: Problem, truth: [List<Int>]) -> Bool {
 }
 
 spec fn is_within_noise(problem: Problem, seen: Observation, truth: [List<Int>]) -> Bool {
-  problem.has_setting(seen.setting) and every metric in 0..problem.metrics.size {
+  is_setting(problem, seen.setting) and every metric in 0..problem.metrics.size {
     (item(seen.readings, metric) - outcome(truth, metric, seen.setting)).abs()
       <= noise_of(problem, metric)
   }
@@ -159,7 +174,7 @@ proof fn truth_is_bracketed(
   setting: Int,
 ) {
   require is_true(problem, history, truth)
-  require 0 <= metric < problem.metrics.size and 0 <= setting < problem.distances.setting_count()
+  require 0 <= metric < problem.metrics.size and 0 <= setting < rows_of(problem.distances).size
 
   claim is_bracketed(problem, history, truth, metric, setting)
   claim if trials_of(history, setting) > 0 and change(problem, metric, setting, setting) == 0 {
@@ -180,7 +195,7 @@ proof fn observation_is_right(
   setting: Int,
 ) {
   require obeys_slopes(problem, truth) and is_within_noise(problem, seen, truth)
-  require 0 <= metric < problem.metrics.size and problem.has_setting(setting)
+  require 0 <= metric < problem.metrics.size and is_setting(problem, setting)
 
   claim lowest(problem, metric, seen, setting)
     <= outcome(truth, metric, setting)
@@ -194,7 +209,7 @@ proof fn region_is_safe(
   setting: Int,
 ) {
   require is_true(problem, history, truth)
-  require problem.has_setting(setting) and is_in_region(problem, history, setting)
+  require is_setting(problem, setting) and is_in_region(problem, history, setting)
 
   claim is_safe(problem, truth, setting)
 }
