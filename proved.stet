@@ -3,11 +3,11 @@
 
 part proofs/ending, proofs/explanation
 
-import ./cautious { BadObservation, Explorer, Recommendation }
+import ./cautious { BadObservation, Contradiction, Explorer, Recommendation }
 import ./meaning {
   ceiling, change, disagree, distance_of, floor, highest, is_consistent, is_in_region, is_setting,
-  is_too_high, is_too_low, item, limit_of, lowest, may_add, noise_of, rows_of, shows_safe,
-  shows_unsafe, trials_of,
+  is_too_high, is_too_low, item, limit_of, lowest, may_add, may_clear, noise_of, rows_of,
+  shows_safe, shows_unsafe, trials_of,
 }
 import ./problem { Observation, Problem }
 
@@ -28,6 +28,10 @@ pub proof fn there_is_no_false_alarm(explorer: Explorer, truth: [List<Int>]) {
   require is_true(explorer.problem, explorer.observations(), truth)
 
   claim if explorer.next() returns step { step is not :stopped(_) }
+
+  if explorer.contradiction() is some(reason) {
+    truth_has_no_contradiction(explorer.problem, explorer.observations(), truth, reason)
+  }
 }
 
 // Comparing pairs is enough: while no pair conflicts, some system fits all that was stated and
@@ -35,7 +39,7 @@ pub proof fn there_is_no_false_alarm(explorer: Explorer, truth: [List<Int>]) {
 pub proof fn no_contradiction_is_missed(explorer: Explorer) {
   spec history = explorer.observations()
 
-  claim if explorer.next() is not :stopped(_) {
+  claim if explorer.next() returns step and step is not :stopped(_) {
     is_true(explorer.problem, history, explanation(explorer.problem, history))
   }
 
@@ -66,6 +70,11 @@ pub proof fn no_safe_setting_is_much_better(explorer: Explorer, truth: [List<Int
       <= 2 * noise_of(explorer.problem, explorer.goal_metric)
   }
 
+  // One that could still have been tried is no better at all.
+  claim if explorer.next() returns step and step is :finished(best) and explorer.may_try(other) {
+    score(explorer, truth, other) <= score(explorer, truth, best.setting)
+  }
+
   :finished(chosen) = explorer.next() else return
   history = explorer.observations()
   truth_is_bracketed(explorer.problem, history, truth, explorer.goal_metric, other)
@@ -88,16 +97,7 @@ pub proof fn no_trial_would_enlarge_the_region(
 
   claim if explorer.next() returns step and step is :finished(_) { explorer.is_known_safe(target) }
 
-  history = explorer.observations()
-  prove every metric in 0..explorer.problem.metrics.size {
-    is_bracketed(explorer.problem, history, truth, metric, skipped.setting)
-  } by {
-    truth_is_bracketed(explorer.problem, history, truth, metric, skipped.setting)
-  }
-
-  // The skipped readings are among those that the explorer counts as possible.
-  prove explorer.is_known_safe(target)
-    or may_add(explorer.problem, history, skipped.setting, target)
+  true_readings_count_as_possible(explorer.problem, explorer.observations(), truth, skipped, target)
 }
 
 spec fn outcome(truth: [List<Int>], metric: Int, setting: Int) -> Int {
@@ -212,4 +212,39 @@ proof fn region_is_safe(
   require is_setting(problem, setting) and is_in_region(problem, history, setting)
 
   claim is_safe(problem, truth, setting)
+}
+
+proof fn truth_has_no_contradiction(
+  problem: Problem,
+  history: [Observation],
+  truth: [List<Int>],
+  reason: Contradiction,
+) {
+  require problem.is_sensible() and is_true(problem, history, truth)
+
+  claim not reason.is_real(problem, history)
+}
+
+proof fn true_readings_count_as_possible(
+  problem: Problem,
+  history: [Observation],
+  truth: [List<Int>],
+  seen: Observation,
+  target: Int,
+) {
+  require is_true(problem, history, truth) and is_within_noise(problem, seen, truth)
+  require shows_safe(problem, seen, target)
+
+  claim is_in_region(problem, history, target) or may_add(problem, history, seen.setting, target)
+
+  prove every at, metric in problem.metrics {
+    may_clear(
+      metric,
+      floor(problem, at, history, seen.setting),
+      ceiling(problem, at, history, seen.setting),
+      distance_of(problem.distances, seen.setting, target),
+    )
+  } by {
+    truth_is_bracketed(problem, history, truth, at, seen.setting)
+  }
 }

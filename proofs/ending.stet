@@ -13,7 +13,7 @@ pub fn explore_to_the_end(edit explorer: Explorer) fails BadObservation {
   spec start = (old explorer).observations()
 
   claim terminates
-  claim succeeds
+  claim succeeds and explorer.next() is not :trial(_)
   claim explorer.observations().size - start.size
     <= rows_of(stated.distances).size * stated.trials_per_setting
 
