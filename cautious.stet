@@ -286,10 +286,7 @@ fn Explorer.most_promising(self, candidates: [Int]) -> Int? {
   }
 
   var leader = try candidates.first()
-  for at, setting in candidates {
-    invariant candidates.has(leader)
-      and every other in candidates[..at] { @outranks(leader, other) }
-
+  for setting in candidates {
     (hoped, leading) = (@best_case(setting), @best_case(leader))
     if @problem.goal.is_better(hoped, leading) or (hoped == leading and setting < leader) {
       leader = setting

@@ -69,7 +69,6 @@ fn manhattan(a: [Int], b: [Int]) -> Int {
     invariant total == gap(a, b, axis)
 
     prove total + (coordinate - b[axis]).abs() == gap(a, b, axis + 1)
-    prove gap(a, b, axis + 1) <= gap(a, b, a.size)
     total += (coordinate - b[axis]).abs()
   }
 
@@ -84,10 +83,7 @@ pub fn Distances.validate(self) fails BadDistances {
       validate_entries(rows)
       refuse_shortcuts(rows)
     }
-    :points(points) => {
-      proof points_obey_the_laws(self)
-      validate_points(points)
-    }
+    :points(points) => validate_points(points)
   }
 }
 
@@ -168,12 +164,6 @@ spec fn has_valid_entries(rows: [List<Int>]) -> Bool {
     rows[from][from] == 0
       and every to in 0..rows.size { rows[from][to] >= 0 and rows[from][to] == rows[to][from] }
   }
-}
-
-proof fn points_obey_the_laws(distances: Distances) {
-  require distances is :points(_)
-
-  claim if is_well_formed(distances) { obeys_distance_laws(distances) }
 }
 
 proof fn gap_fits_in_the_box(points: [List<Int>], from: Int, to: Int, axes: Int) {

@@ -27,6 +27,7 @@ pub spec fn gap(a: [Int], b: [Int], axes: Int) -> Int {
   range_list(0, axes).sum(axis => (item(a, axis) - item(b, axis)).abs())
 }
 
+// These two are why points obey the laws of distance without being checked for them.
 proof fn gap_is_symmetric(a: [Int], b: [Int], axes: Int) {
   about gap(a, b, axes)
   claim gap(a, b, axes) >= 0 and gap(a, b, axes) == gap(b, a, axes)

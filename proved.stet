@@ -237,6 +237,7 @@ proof fn true_readings_count_as_possible(
 
   claim is_in_region(problem, history, target) or may_add(problem, history, seen.setting, target)
 
+  // The readings are within the noise of the truth, which is between the floor and the ceiling.
   prove every at, metric in problem.metrics {
     may_clear(
       metric,

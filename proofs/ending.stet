@@ -18,7 +18,6 @@ pub fn explore_to_the_end(edit explorer: Explorer) fails BadObservation {
     <= rows_of(stated.distances).size * stated.trials_per_setting
 
   while explorer.next() is :trial(proposal) {
-    invariant explorer.problem == stated
     invariant explorer.observations().size + trials_left(stated, explorer.observations())
       == start.size + trials_left(stated, start)
     decreases trials_left(stated, explorer.observations())

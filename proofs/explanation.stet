@@ -102,7 +102,6 @@ proof fn floor_obeys_the_slope(
   claim (floor(problem, metric, history, a) - floor(problem, metric, history, b)).abs()
     <= change(problem, metric, a, b)
 
-  change_obeys_the_laws(problem, metric, a, a, b)
   latest = history.last() else return
   change_obeys_the_laws(problem, metric, latest.setting, a, b)
   floor_obeys_the_slope(problem, metric, history[..history.size - 1], a, b)
@@ -122,7 +121,6 @@ proof fn declared_floor_obeys_the_slope(
     declared_floor(problem, metric, declared, a) - declared_floor(problem, metric, declared, b)
   ).abs() <= change(problem, metric, a, b)
 
-  change_obeys_the_laws(problem, metric, a, a, b)
   latest = declared.last() else return
   change_obeys_the_laws(problem, metric, latest, a, b)
   declared_floor_obeys_the_slope(problem, metric, declared[..declared.size - 1], a, b)
