@@ -22,6 +22,8 @@
 4. The recommended setting is one that I really tried.
 5. I'm told that it's finished exactly when no safe trial is left that could improve on the
    recommendation or enlarge the safe region.
+6. If I try what's proposed, exploration ends, and no call panics on the way.
+7. If what I stated is true, the recommendation's true outcome is in the range that I'm given.
 
 ## Other rules
 - A limit is on the true outcome, and includes its ends. A reading may pass it by up to the noise.
@@ -33,7 +35,8 @@
   is 0. Nor is one that could only be better if one of the two were beyond the goal's own limit.
 - A setting's evidence is its declaration, or else the first observation that vouched for it.
 - A contradiction pairs the first observation that caused one with the oldest that it conflicts
-  with. A conflict with a declaration is reported only if there's no such pair.
+  with. A conflict with a declaration is reported only if there's no such pair. Where several
+  declarations or metrics conflict, it names the first in the problem's order.
 - `observe` doesn't fail on a contradiction, and keeps recording after one. It fails only for an
   unknown setting or the wrong number of readings, and then changes nothing.
 - An unsafe reading at a setting outside the region isn't in itself a contradiction.

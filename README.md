@@ -65,25 +65,41 @@ Exploring 10,000 settings to the end took under a second in all, and 100,000 too
 matrix takes cubic time, about 2 s for 2,000 settings, so give a large set as points.
 
 ## What's proved
-These hold for every call that returns.
-- Each proposal was declared safe, or comes with one of your observations that vouches for it.
+For any problem and any readings:
+- No call panics or hangs, even on the largest numbers.
+- A problem is accepted exactly when it's valid. Accepted distances are 0 from a setting to itself,
+  never negative, symmetric and free of shortcuts. `Problem.is_sensible` lists the other conditions,
+  and the goal has to name a metric.
+- An observation is accepted exactly when its setting exists and it has a reading for each metric.
+  One that's refused changes nothing.
+- If you try what's proposed and report it, exploration ends within `trials_per_setting` times as
+  many trials as there are settings.
+- Each proposal was declared safe, or comes with the first of your observations that vouches for it.
 - Exploration stops exactly when two observations conflict, or one puts a declared setting beyond a
-  limit. The pair that's reported does conflict, and no later observation undoes the stop.
+  limit, and no later observation undoes the stop. The pair that's reported is the first observation
+  to conflict, with the oldest one that it conflicts with, or else with a declaration.
+- No contradiction is missed. Until it stops, some true outcomes fit all that you stated and saw.
 - The recommendation was tried and is in the safe region, and no other such setting has a better
   worst case.
-- When it says that it's finished, no safe setting with trials left could beat the recommendation,
-  or enlarge the region.
+- Improvements are proposed before expansions, and the best best case goes first. Ties go to the
+  lowest setting, and an expansion's target is the lowest that it may add.
 
-And if your slopes, noise and declared settings are true of the system (proved.stet, which takes true
-outcomes to be integers too):
+And if your slopes, noise and declared settings are true of the system (proved.stet):
 - No setting that's proposed, recommended or called safe has a true outcome beyond a limit.
 - Exploration is never stopped.
+- A recommendation's range holds its true outcome, and is no wider than twice the noise.
+- At the finish, no safe setting with trials left is better than the recommendation, and trying one
+  wouldn't enlarge the region.
 - At the finish, no setting in the safe region beats the recommendation by more than twice the noise.
   There may be a better one that the region never reached.
 
+The proofs take true outcomes to be integers. They don't cover running out of memory, how long a call
+takes, or the passing of values to and from Python. No rule rests on a check at run time.
+
 ## What's only tested
-- That exploration ends, and that no call panics, even on the largest numbers. Some indexes and sums
-  are checked at run time.
-- Which problems are accepted and refused, including the check of the triangle inequality.
-- The order of proposals, and that some possible reading would serve each one's purpose. Both are
-  compared with a model that tries every number.
+- That no trial is wasted: an improvement really could be better, and some possible reading would
+  vouch for an expansion's target. The proofs only show that each passes a rule in meaning.stet. The
+  tests compare every answer with a model that tries every number.
+- Which metric and which declaration a contradiction names, if several would do.
+- The reason that's given for refusing a problem or an observation.
+- Calls from Python, by running hosts/example.py.
