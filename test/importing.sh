@@ -14,3 +14,41 @@ stet add "$package" local/cautious
 sed -n '/^```stet$/,/^```$/ { /^```/d; p; }' "$package/README.md" > src/main.stet
 stet release
 test "$(out/main)" = "use 30"
+
+# So can a program that makes every call, on any problem, and rests its own proofs on ours.
+cat > src/main.stet <<'END'
+must only panic explicitly
+must terminate
+
+import local/cautious { Explorer, Metric, Problem }
+
+pub proof fn proposals_are_called_safe(explorer: Explorer) {
+  claim if explorer.next() returns step and step is :trial(proposal) {
+    explorer.safe_settings().has(proposal.setting) and explorer.contradiction() is none
+  }
+}
+
+pub fn report(take problem: Problem, setting: Int, readings: [Int]) -> Text {
+  claim never panics
+
+  var explorer = Explorer.new(problem) catch reason { return "{reason}" }
+  explorer.observe(setting, readings) catch reason { return "{reason}" }
+  if explorer.contradiction() is some(reason) { return "{reason}" }
+  if explorer.recommendation() is none or explorer.evidence(0) is none { return "nothing" }
+  if explorer.next() is :finished(_) { return "finished" }
+  "{explorer.safe_settings()} after {explorer.observations()}"
+}
+
+fn main() {
+  problem = Problem {
+    distances: :matrix([[0, 1], [1, 0]]),
+    known_safe: [0],
+    metrics: [Metric { name: "heat", noise: 1, slope: 10, limit: :at_most(100) }],
+    goal: :maximize("heat"),
+  }
+
+  Console.print(report(problem, 0, [50]))
+}
+END
+stet release
+test "$(out/main)" = "[0, 1] after [setting 0 read [50]]"
