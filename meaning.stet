@@ -68,8 +68,27 @@ pub spec fn box_span(points: [List<Int>], axes: Int) -> Int {
 }
 
 pub spec fn box_width(points: [List<Int>], axis: Int) -> Int {
-  coordinates = points.map(point => item(point, axis))
-  (coordinates.max() else 0) - (coordinates.min() else 0)
+  high_edge(points, axis) - low_edge(points, axis)
+}
+
+// The lowest and the highest coordinate on an axis. A list's `min` and `max` are ordinary code,
+// which an importer's proof can't call on a spec's list.
+pub spec fn low_edge(points: [List<Int>], axis: Int) -> Int {
+  claim every point in points { result <= item(point, axis) }
+  claim points.is_empty() or any point in points { result == item(point, axis) }
+
+  last = points.last() else return 0
+  if points.size == 1 { return item(last, axis) }
+  min(low_edge(points[..points.size - 1], axis), item(last, axis))
+}
+
+pub spec fn high_edge(points: [List<Int>], axis: Int) -> Int {
+  claim every point in points { result >= item(point, axis) }
+  claim points.is_empty() or any point in points { result == item(point, axis) }
+
+  last = points.last() else return 0
+  if points.size == 1 { return item(last, axis) }
+  max(high_edge(points[..points.size - 1], axis), item(last, axis))
 }
 
 // Whether a distance is 0 to the same setting, never negative, the same back, and has no shortcut.
