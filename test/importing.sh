@@ -52,3 +52,11 @@ fn main() {
 END
 stet release
 test "$(out/main)" = "[0, 1] after [setting 0 read [50]]"
+
+# A helper that trusts its arguments can't be called.
+cat > src/main.stet <<'END'
+import local/cautious { Distances }
+
+fn main() { Console.print("{Distances.matrix([[0]]).between(0, Env.args().size + 1)}") }
+END
+stet run 2>&1 | grep 'error: not-public'
