@@ -60,3 +60,8 @@ import local/cautious { Distances }
 fn main() { Console.print("{Distances.matrix([[0]]).between(0, Env.args().size + 1)}") }
 END
 stet run 2>&1 | grep 'error: not-public'
+
+# The only functions on offer are the explorer's, which check their own arguments.
+offered=$(stet doc local/cautious | grep -E '^\| (pub|export) fn ')
+echo "$offered"
+test -z "$(echo "$offered" | sed '/^| export fn Explorer\./ { /require/!d; }')"
