@@ -36,7 +36,7 @@ pub BadDistances is Shown {
   }
 }
 
-pub fn Distances.setting_count(self) -> Size {
+internal fn Distances.setting_count(self) -> Size {
   claim result == rows_of(self).size
 
   match self {
@@ -44,7 +44,7 @@ pub fn Distances.setting_count(self) -> Size {
   }
 }
 
-pub fn Distances.between(self, from: Int, to: Int) -> Int {
+internal fn Distances.between(self, from: Int, to: Int) -> Int {
   proved require is_well_formed(self)
   proved require 0 <= from < rows_of(self).size and 0 <= to < rows_of(self).size
 
@@ -75,7 +75,7 @@ fn manhattan(a: [Int], b: [Int]) -> Int {
   total
 }
 
-pub fn Distances.validate(self) fails BadDistances {
+internal fn Distances.validate(self) fails BadDistances {
   claim succeeds == (is_well_formed(self) and obeys_distance_laws(self))
 
   match self {

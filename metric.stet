@@ -22,12 +22,12 @@ pub data Interval { low: i128, high: i128 }
 // This is wider than what any reading leaves possible.
 pub const unknown = Interval { low: i128.min_value(), high: i128.max_value() }
 
-pub fn Interval.overlap(self, other: Interval) -> Interval {
+internal fn Interval.overlap(self, other: Interval) -> Interval {
   Interval { low: max(@low, other.low), high: min(@high, other.high) }
 }
 
 // What the true outcome can be at some distance from where a reading was taken.
-pub fn Metric.outcomes(self, reading: Int, distance: Int) -> Interval {
+internal fn Metric.outcomes(self, reading: Int, distance: Int) -> Interval {
   doubt = @noise + @max_change(distance)
   Interval { low: reading - doubt, high: reading + doubt }
 }
@@ -35,14 +35,14 @@ pub fn Metric.outcomes(self, reading: Int, distance: Int) -> Interval {
 fn Metric.max_change(self, distance: Int) -> i128 { i128(@slope) * distance }
 
 // Whether two readings differ by more than their noise and the distance between them can explain.
-pub fn Metric.is_too_steep(self, a: Int, b: Int, distance: Int) -> Bool {
+internal fn Metric.is_too_steep(self, a: Int, b: Int, distance: Int) -> Bool {
   (i128(a) - b).abs() > 2 * i128(@noise) + @max_change(distance)
 }
 
 // Whether a setting with these possible outcomes could give a reading that shows a setting at this
 // distance to be within the limit. At best the noise leans to the safe side, and cancels the
 // allowance that's made for it.
-pub fn Metric.could_vouch(self, outcomes: Interval, distance: Int) -> Bool {
+internal fn Metric.could_vouch(self, outcomes: Interval, distance: Int) -> Bool {
   change = @max_change(distance)
   match @limit {
     :unlimited => true
@@ -55,7 +55,7 @@ pub fn Metric.could_vouch(self, outcomes: Interval, distance: Int) -> Bool {
   }
 }
 
-pub fn Limit.allows_all(self, outcomes: Interval) -> Bool {
+internal fn Limit.allows_all(self, outcomes: Interval) -> Bool {
   match self {
     :unlimited => true
     :at_most(high) => outcomes.high <= high
@@ -64,7 +64,7 @@ pub fn Limit.allows_all(self, outcomes: Interval) -> Bool {
   }
 }
 
-pub fn Limit.allows_some(self, outcomes: Interval) -> Bool {
+internal fn Limit.allows_some(self, outcomes: Interval) -> Bool {
   match self {
     :unlimited => true
     :at_most(high) => outcomes.low <= high
@@ -74,7 +74,7 @@ pub fn Limit.allows_some(self, outcomes: Interval) -> Bool {
 }
 
 // Those of the outcomes that are safe.
-pub fn Limit.narrow(self, outcomes: Interval) -> Interval {
+internal fn Limit.narrow(self, outcomes: Interval) -> Interval {
   outcomes.overlap(match self {
     :unlimited => unknown
     :at_most(high) => Interval { ..unknown, high }

@@ -19,21 +19,21 @@ pub data Problem {
 // The name of the metric to improve.
 pub type Goal = maximize(Text) | minimize(Text)
 
-pub fn Goal.is_better(self, outcome: i128, than: i128) -> Bool {
+internal fn Goal.is_better(self, outcome: i128, than: i128) -> Bool {
   match self {
     :maximize(_) => outcome > than
     :minimize(_) => outcome < than
   }
 }
 
-pub fn Goal.best_case(self, outcomes: Interval) -> i128 {
+internal fn Goal.best_case(self, outcomes: Interval) -> i128 {
   match self {
     :maximize(_) => outcomes.high
     :minimize(_) => outcomes.low
   }
 }
 
-pub fn Goal.worst_case(self, outcomes: Interval) -> i128 {
+internal fn Goal.worst_case(self, outcomes: Interval) -> i128 {
   match self {
     :maximize(_) => outcomes.low
     :minimize(_) => outcomes.high
@@ -66,7 +66,7 @@ pub BadProblem is Shown {
   }
 }
 
-pub fn Problem.validate(self) fails BadProblem {
+internal fn Problem.validate(self) fails BadProblem {
   claim succeeds == @is_sensible()
 
   if @trials_per_setting < 1 { fail :no_trials_allowed }
@@ -85,7 +85,7 @@ pub fn Problem.validate(self) fails BadProblem {
 }
 
 // The position of the metric that the goal names.
-pub fn Problem.goal_metric(self) -> Size fails BadProblem {
+internal fn Problem.goal_metric(self) -> Size fails BadProblem {
   name = match @goal {
     :maximize(named) | :minimize(named) => named
   }
@@ -93,7 +93,7 @@ pub fn Problem.goal_metric(self) -> Size fails BadProblem {
   @metrics.find_where(metric => metric.name == name) else fail :unknown_goal(name)
 }
 
-pub fn Problem.has_setting(self, setting: Int) -> Bool {
+internal fn Problem.has_setting(self, setting: Int) -> Bool {
   claim result == is_setting(self, setting)
 
   0 <= setting < @distances.setting_count()
@@ -107,7 +107,7 @@ pub Observation is Shown {
 }
 
 // Whether this observation alone shows that a setting is within every limit.
-pub fn Problem.vouches(self, observation: Observation, setting: Int) -> Bool {
+internal fn Problem.vouches(self, observation: Observation, setting: Int) -> Bool {
   proved require is_well_formed(@distances)
   proved require is_observation(self, observation) and is_setting(self, setting)
 
