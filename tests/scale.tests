@@ -16,3 +16,23 @@ test "one reading can vouch for a large problem at once" {
   explorer.observe(0, [0])
   expect explorer.safe_settings().size == count
 }
+
+test "work doesn't grow as the square of the region, however that became safe" {
+  // A few settings may be too far away to reach, and may come anywhere in the order.
+  distant: List<Int> = each([], [0, count / 2, count - 1])
+  near = List.filled_by(count, setting => setting).filter(setting => not distant.has(setting))
+  (known_safe, limit) = each((near, count), ([1], 2 * count), ([1], count / 2))
+  var explorer = Explorer.new(Problem {
+    distances: :points(List.filled_by(count, at => [if distant.has(at) { 9 * count } else { at }])),
+    known_safe,
+    metrics: [Metric { name: "load", noise: 0, slope: 1, limit: :at_most(limit) }],
+    goal: :minimize("load"),
+  })
+
+  for setting in [1, count / 3, 2 * count / 3] {
+    explorer.observe(setting, [0])
+    expect explorer.next() is :trial(_)
+  }
+
+  expect explorer.safe_settings() == near
+}
