@@ -10,7 +10,7 @@ must be proved
 
 import ./contradiction
 import ./distances
-import ./knowledge { Knowledge, advance_targets, is_next_target, is_target }
+import ./knowledge { Knowledge, advance_targets, initial_knowledge, is_next_target, is_target }
 import ./meaning {
   ceiling, change, floor, is_consistent, is_first_voucher, is_in_region, is_observation, may_add,
   may_exceed, ranks_first, trials_of,
@@ -110,9 +110,8 @@ export fn Explorer.new(take problem: Problem) -> Explorer fails BadProblem {
 
   problem.validate()
   goal_metric = problem.goal_metric()
-  count = problem.distances.setting_count()
-  settings = List.filled_by(count, setting => Knowledge.new(problem, setting))
-  var targets = List.filled(count, Size(0))
+  settings = initial_knowledge(problem)
+  var targets = List.filled(settings.size, Size(0))
   advance_targets(edit targets, problem, settings)
   Explorer { problem, goal_metric, settings, targets }
 }

@@ -8,7 +8,7 @@ import ./metric { Interval, unknown }
 import ./problem { Observation, Problem }
 
 pub data Knowledge {
-  is_declared_safe: Bool,
+  is_declared_safe: Bool = false,
   // The position in the history of the first observation that vouches for the setting.
   voucher: Size? = none,
   trials: Size = 0,
@@ -16,11 +16,19 @@ pub data Knowledge {
   outcomes: List<Interval>,
 }
 
-pub fn Knowledge.new(problem: Problem, setting: Int) -> Knowledge {
-  Knowledge {
-    is_declared_safe: problem.known_safe.has(setting),
-    outcomes: List.filled(problem.metrics.size, unknown),
+// What's known about each setting before anything is observed.
+pub fn initial_knowledge(problem: Problem) -> List<Knowledge> {
+  proved require every declared in problem.known_safe { is_setting(problem, declared) }
+
+  claim result.size == rows_of(problem.distances).size
+  claim every setting, known in result {
+    known.has_evidence_of(problem, setting, []) and known.has_results_of(problem, setting, [])
   }
+
+  nothing = Knowledge { outcomes: List.filled(problem.metrics.size, unknown) }
+  var settings = List.filled(problem.distances.setting_count(), nothing)
+  for declared in problem.known_safe { settings[declared].is_declared_safe = true }
+  settings
 }
 
 // Takes in the last observation of the history.
@@ -76,25 +84,57 @@ pub fn advance_targets(edit targets: [Size], problem: Problem, settings: [Knowle
     }
   }
 
+  runs = safe_runs(settings)
   for setting, known in settings {
     if known.is_safe() {
-      targets[setting] = next_target(problem, settings, setting, targets[setting])
+      targets[setting] = next_target(problem, settings, runs, setting, targets[setting])
     }
   }
 }
 
-fn next_target(problem: Problem, settings: [Knowledge], setting: Int, start: Size) -> Size {
+// For each setting, how many safe ones come straight after it. A search skips those in one step, so
+// it takes no longer when the region is large.
+fn safe_runs(settings: [Knowledge]) -> List<Size> {
+  claim are_safe_runs(settings, result)
+
+  var runs = List.filled(settings.size, Size(0))
+  for at in reverse 1..settings.size {
+    if settings[at].is_safe() { runs[at - 1] = runs[at] + 1 }
+  }
+
+  runs
+}
+
+fn next_target(
+  problem: Problem,
+  settings: [Knowledge],
+  runs: [Size],
+  setting: Int,
+  start: Size,
+) -> Size {
   proved require covers(problem, settings) and 0 <= setting < settings.size
+  proved require are_safe_runs(settings, runs)
 
   claim is_next_target(problem, settings, setting, start, result)
 
-  for target in start..settings.size {
-    if settings[target].is_safe() { continue }
-    distance = problem.distances.between(setting, target)
-    if settings[setting].could_vouch(problem, distance) { return target }
+  var target = start
+  while target < settings.size {
+    if not settings[target].is_safe() {
+      distance = problem.distances.between(setting, target)
+      if settings[setting].could_vouch(problem, distance) { return target }
+    }
+
+    target += 1 + runs[target]
   }
 
   settings.size
+}
+
+// Whether each setting is followed by at least as many safe ones as its run says.
+spec fn are_safe_runs(settings: [Knowledge], runs: [Size]) -> Bool {
+  runs.size == settings.size and every at, run in runs {
+    at + run < settings.size and every after in at + 1..at + 1 + run { settings[after].is_safe() }
+  }
 }
 
 // Whether there's a distance for each pair of settings, and a summary of each setting and metric.

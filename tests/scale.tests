@@ -1,5 +1,5 @@
-// Large problems that need little work. A test has a limit on its steps, which these would pass
-// many times over if they looked at every pair of settings.
+// Large problems that need little work. A test has a limit on its steps, which these would exceed
+// if they looked at every pair of settings.
 
 import cautious { Explorer, Metric, Problem }
 
@@ -21,7 +21,7 @@ test "work doesn't grow as the square of the region, however that became safe" {
   // A few settings may be too far away to reach, and may come anywhere in the order.
   distant: List<Int> = each([], [0, count / 2, count - 1])
   near = List.filled_by(count, setting => setting).filter(setting => not distant.has(setting))
-  (known_safe, limit) = each((near, count), ([1], 2 * count), ([1], count / 2))
+  (known_safe, limit) = each((near, count), ([1], 2 * count), ([1], count / 2 + 5))
   var explorer = Explorer.new(Problem {
     distances: :points(List.filled_by(count, at => [if distant.has(at) { 9 * count } else { at }])),
     known_safe,
@@ -29,8 +29,10 @@ test "work doesn't grow as the square of the region, however that became safe" {
     goal: :minimize("load"),
   })
 
-  for setting in [1, count / 3, 2 * count / 3] {
-    explorer.observe(setting, [0])
+  // The load is lowest in the middle. Under the tightest limit, the first reading vouches for only
+  // its neighbors, and the second for the rest.
+  for setting in [1, count / 2 + 1] {
+    explorer.observe(setting, [(setting - count / 2).abs()])
     expect explorer.next() is :trial(_)
   }
 
