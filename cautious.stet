@@ -140,6 +140,15 @@ export fn Explorer.observe(edit self, setting: Int, readings: [Int]) fails BadOb
 
   @history.push(observation)
   for other in 0..@settings.size { @settings[other].learn(@problem, other, @history) }
+
+  // Learning makes no new targets, so those that were passed stay passed. An importer proves this
+  // function again, without proofs/found, and its search can run out if it has to discover that.
+  prove every from in 0..@settings.size {
+    every to in 0..@settings.size {
+      if is_target(@problem, @settings, from, to) { is_target(@problem, old @settings, from, to) }
+    }
+  }
+
   advance_targets(edit @targets, @problem, @settings)
 }
 

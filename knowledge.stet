@@ -33,7 +33,7 @@ pub fn initial_knowledge(problem: Problem) -> List<Knowledge> {
 
 // Takes in the last observation of the history.
 pub fn Knowledge.learn(edit self, problem: Problem, setting: Int, history: [Observation]) {
-  require not history.is_empty()
+  require @trials < history.size
   spec earlier = history[..history.size - 1]
   proved require is_well_formed(problem.distances) and is_setting(problem, setting)
   proved require is_observation(problem, history[history.size - 1])
