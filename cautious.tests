@@ -31,6 +31,12 @@ test "an observation that's refused changes nothing" {
   expect explorer == Explorer.new(row(3))
 }
 
+test "a refusal says what's wrong with the observation" {
+  expect "{BadObservation.unknown_setting(3)}" == "there's no setting 3"
+  expect "{BadObservation.wrong_reading_count(expected: 2, given: 1)}"
+    == "expected a reading for each metric, which is 2, but was given 1"
+}
+
 test "a contradiction withdraws all evidence, and later observations don't undo it" {
   var explorer = Explorer.new(row(9))
   explorer.observe(0, [50, 0])

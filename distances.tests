@@ -61,3 +61,14 @@ test "the reason for refusing a small matrix is true of it" {
     }
   }
 }
+
+test "a refusal says which settings are at fault" {
+  expect "{BadDistances.wrong_row_size(1)}" == "the row for setting 1 has the wrong size"
+  expect "{BadDistances.negative(1, 2)}" == "the distance from setting 1 to 2 is negative"
+  expect "{BadDistances.not_zero_to_itself(1)}" == "the distance from setting 1 to itself isn't 0"
+  expect "{BadDistances.not_symmetric(1, 2)}"
+    == "the distance from setting 1 to 2 isn't the same back"
+  expect "{BadDistances.shortcut(from: 1, via: 2, to: 3)}"
+    == "settings 1 and 3 are closer via 2 than directly"
+  expect "{BadDistances.too_far_apart}" == "the points are too far apart for a 64-bit distance"
+}

@@ -39,3 +39,15 @@ test "the tightest limit decides" {
   expect problem.vouches(seen(0, [0, 5]), 1) and not problem.vouches(seen(0, [0, 5]), 2)
   expect problem.vouches(seen(0, [89, 50]), 1) and not problem.vouches(seen(0, [89, 50]), 2)
 }
+
+test "a refusal says what's wrong with the problem" {
+  expect "{BadProblem.bad_distances(:negative(1, 2))}" == "{BadDistances.negative(1, 2)}"
+  expect "{BadProblem.no_safe_setting}" == "at least one setting has to be known to be safe"
+  expect "{BadProblem.unknown_safe_setting(3)}" == "setting 3 is declared safe, but doesn't exist"
+  expect "{BadProblem.negative_bound("heat")}" == "the noise and slope of heat can't be negative"
+  expect "{BadProblem.empty_limit("heat")}" == "the lower limit of heat is above its upper limit"
+  expect "{BadProblem.repeated_metric("heat")}" == "two metrics are named heat"
+  expect "{BadProblem.unknown_goal("cost")}"
+    == "the goal names cost, which isn't one of the metrics"
+  expect "{BadProblem.no_trials_allowed}" == "trials_per_setting has to be at least 1"
+}
