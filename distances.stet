@@ -170,8 +170,4 @@ proof fn gap_fits_in_the_box(points: [List<Int>], from: Int, to: Int, axes: Int)
   require 0 <= from < points.size and 0 <= to < points.size
 
   claim gap(points[from], points[to], axes) <= box_span(points, axes)
-
-  prove every axis in 0..axes {
-    (item(points[from], axis) - item(points[to], axis)).abs() <= box_width(points, axis)
-  }
 }
