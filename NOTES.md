@@ -5,9 +5,17 @@
   metrics, each with its own bounds and limit, and the goal names one of them.
 - **May two observations vouch for a setting together, each for a different limit?** No. The spec
   says "the observation that vouches for it", so one has to cover every limit. That's the more
-  cautious reading, and can leave the region smaller than it might be.
+  cautious reading, and can leave the region smaller than it might be. With a limit of 0 to 90 and a
+  slope of 10, exact readings of 10 and 80 that are 10 apart put the setting halfway between them at
+  30 to 60, but it's never proposed.
 - **When does nothing remain, if trying a setting again might always give a luckier reading?** A
-  setting is proposed only until it has `trials_per_setting` observations, which is 1 by default.
+  setting is proposed only until it has `trials_per_setting` observations, which is 1 by default. So
+  one unlucky reading of the only declared setting can finish the exploration there.
+- **Should a tie for the recommendation go to the better best case?** It goes to the lowest setting,
+  so one that's exactly 50 can be recommended over one that's from 50 to 60. The loss is at most
+  twice the noise.
+- **How many settings does it have to handle?** The spec doesn't say. Where a limit cuts through the
+  settings, time grows as the square of their number, which shows beyond some 100,000.
 - **What if one observation disproves a setting that was declared safe?** There's no second
   observation, so the pair that's reported is that observation and that setting. Exploration stops.
 - **What's recommended after a contradiction?** Nothing, since the bounds that would justify it are
@@ -29,6 +37,8 @@
 - A limit is on the true outcome, and includes its ends. A reading may pass it by up to the noise.
 - Until a safe setting has been tried, the proposal is the first of `known_safe`, as an improvement.
 - Improvements are proposed before expansions. Within each, the best best case goes first.
+- Best cases, worst cases and a recommendation's range come from the readings alone, so those of a
+  declared setting can reach past its limit.
 - Ties go to the lowest-numbered setting, for a proposal, its target and the recommendation.
 - An expansion is proposed even if nothing that it could add looks better, as the way may lead on.
 - A setting at distance 0 from the recommendation is no improvement, nor is any if the goal's slope

@@ -61,15 +61,23 @@ already breach a limit. Noise is a hard bound, not a standard deviation.
 **Numbers are 64-bit integers,** so that rounding never makes a setting look safe. Choose units fine
 enough for your slope to be whole, such as microseconds, and count any rounding of yours as noise.
 
-Exploring 10,000 settings to the end took under a second in all, and 100,000 took 30 s. Checking a
-matrix takes cubic time, about 2 s for 2,000 settings, so give a large set as points.
+Each trial takes time in proportion to the number of settings. Each safe setting is also compared
+once with each one outside the region, and a single `observe` may do most of that. With half of them
+safe, exploring 10,000 settings took about a second in all, 100,000 took 30 s, and one `observe` of
+200,000 took 40 s. With all of them safe, a million took 7 s. Checking a matrix takes cubic time,
+about 2 s for 2,000 settings, so give a large set as points.
+
+Stet refuses these calls in a file that says `must not panic`. Write `must only panic explicitly`
+there, and `claim never panics` in the function that makes them, as test/importing.sh does.
 
 ## What's proved
 For any problem and any readings:
 - No call panics or hangs, even on the largest numbers.
-- A problem is accepted exactly when it's valid. Accepted distances are 0 from a setting to itself,
-  never negative, symmetric and free of shortcuts. `Problem.is_sensible` lists the other conditions,
-  and the goal has to name a metric.
+- A problem is accepted exactly when it's valid. Its distances have to fit in 64 bits, and be 0 from
+  a setting to itself, never negative, symmetric and free of shortcuts. Its declared settings have to
+  exist, and its goal has to name a metric. Each metric needs a name of its own, a limit that allows
+  some outcome, and a noise and slope of 0 or more. There has to be a declared setting, and at least
+  one trial per setting.
 - An observation is accepted exactly when its setting exists and it has a reading for each metric.
   One that's refused changes nothing.
 - If you try what's proposed and report it, exploration ends within `trials_per_setting` times as
@@ -81,15 +89,16 @@ For any problem and any readings:
 - No contradiction is missed. Until it stops, some true outcomes fit all that you stated and saw.
 - The recommendation was tried and is in the safe region, and no other such setting has a better
   worst case.
-- Improvements are proposed before expansions, and the best best case goes first. Ties go to the
-  lowest setting, and an expansion's target is the lowest that it may add.
+- Until there's a recommendation, the proposal is the first of `known_safe`. After that, improvements
+  are proposed before expansions, and the best best case goes first. Ties go to the lowest setting,
+  and an expansion's target is the lowest that it may add.
 
 And if your slopes, noise and declared settings are true of the system (proved.stet):
 - No setting that's proposed, recommended or called safe has a true outcome beyond a limit.
 - Exploration is never stopped.
 - A recommendation's range holds its true outcome, and is no wider than twice the noise.
 - At the finish, no safe setting with trials left is better than the recommendation, and trying one
-  wouldn't enlarge the region.
+  wouldn't enlarge the region. One that has used up its trials might, with a luckier reading.
 - At the finish, no setting in the safe region beats the recommendation by more than twice the noise.
   There may be a better one that the region never reached.
 
@@ -103,3 +112,5 @@ takes, or the passing of values to and from Python. No rule rests on a check at 
 - Which metric and which declaration a contradiction names, if several would do.
 - The reason that's given for refusing a problem or an observation.
 - Calls from Python, by running hosts/example.py.
+- That a program which imports the package can be released, and can only make the calls above.
+- That a large problem is quick when few of its settings are outside the safe region.
