@@ -1,25 +1,7 @@
 # Notes
 
 ## Open questions about the spec
-- **Is the outcome to improve the one that has the limit?** Either is allowed. There can be several
-  metrics, each with its own bounds and limit, and the goal names one of them.
-- **May two observations vouch for a setting together, each for a different limit?** No. The spec
-  says "the observation that vouches for it", so one has to cover every limit. That's the more
-  cautious reading, and can leave the region smaller than it might be. With a limit of 0 to 90 and a
-  slope of 10, exact readings of 10 and 80 that are 10 apart put the setting halfway between them at
-  30 to 60, but it's never proposed.
-- **When does nothing remain, if trying a setting again might always give a luckier reading?** A
-  setting is proposed only until it has `trials_per_setting` observations, which is 1 by default. So
-  one unlucky reading of the only declared setting can finish the exploration there.
-- **Should a tie for the recommendation go to the better best case?** It goes to the lowest setting,
-  so one that's exactly 50 can be recommended over one that's from 50 to 60. The loss is at most
-  twice the noise.
-- **How many settings does it have to handle?** The spec doesn't say. Where a limit cuts through the
-  settings, time grows as the square of their number, which shows beyond some 100,000.
-- **What if one observation disproves a setting that was declared safe?** There's no second
-  observation, so the pair that's reported is that observation and that setting. Exploration stops.
-- **What's recommended after a contradiction?** Nothing, since the bounds that would justify it are
-  known to be wrong.
+None. The seven earlier ones are settled, and are at the end.
 
 ## Rules that always hold
 1. I'm only asked to try a setting that I declared safe, or one that comes with an observation of
@@ -28,10 +10,16 @@
 3. If two of my observations contradict my bounds, exploration stops for good, and I'm shown such a
    pair. If what I stated is true, it never stops that way.
 4. The recommended setting is one that I really tried.
-5. I'm told that it's finished exactly when no safe trial is left that could improve on the
-   recommendation or enlarge the safe region.
+5. I'm told that it's finished exactly when the outlook's state is out of budget, good enough, needs
+   a retry or nothing left. With no margin and no budget, that's exactly when no safe trial is left
+   that could improve on the recommendation or enlarge the safe region.
 6. If I try what's proposed, exploration ends, and no call panics on the way.
 7. If what I stated is true, the recommendation's true outcome is in the range that I'm given.
+8. If what I stated is true, no setting in the safe region beats the recommendation by more than the
+   outlook's first gain, and none that's truly within the limits beats it by more than the second.
+9. A margin or budget never weakens safety: rules 1 to 4 hold with any.
+10. With no margin and no budget, my existing programs build unchanged, and get the same answers as
+    quickly. So `Problem` gains no field and `BadProblem` no case, since I may match on all of them.
 
 ## Other rules
 - A limit is on the true outcome, and includes its ends. A reading may pass it by up to the noise.
@@ -40,7 +28,8 @@
 - Best cases, worst cases and a recommendation's range come from the readings alone, so those of a
   declared setting can reach past its limit.
 - Ties go to the lowest-numbered setting, for a proposal, its target and the recommendation.
-- An expansion is proposed even if nothing that it could add looks better, as the way may lead on.
+- With no margin, an expansion is proposed even if nothing that it could add looks better, as the
+  way may lead on.
 - A setting at distance 0 from the recommendation is no improvement, nor is any if the goal's slope
   is 0. Nor is one that could only be better if one of the two were beyond the goal's own limit.
 - A setting's evidence is its declaration, or else the first observation that vouched for it.
@@ -51,3 +40,31 @@
   unknown setting or the wrong number of readings, and then changes nothing.
 - An unsafe reading at a setting outside the region isn't in itself a contradiction.
 - Points are refused if the distance across the box that holds them doesn't fit in 64 bits.
+- A setting's gain is the smaller of the goal's slope times its distance from the recommendation, and
+  how far its best case beats the recommendation's worst case, taking neither beyond the goal's own
+  limit. It's exact, and never below 0.
+- With a margin, an improvement's gain has to be more than the margin, and so does that of an
+  expansion's target, which is the lowest such. A target that was passed over counts again if the
+  recommendation moves away from it. A margin can be as large as any gain.
+- Every accepted observation uses one trial of a budget. Once that's used up, it's finished, unless
+  it's stopped or no safe setting has been tried yet.
+- A negative margin or a budget below 1 is refused. A fault in the problem is reported first, then
+  one in the margin.
+- There's an outlook exactly when there's a recommendation. Its gains count settings that have no
+  trials left, and the second leaves out only those that one observation puts wholly beyond a limit.
+- The outlook's state is the first of these under which a trial would be proposed: as stated, with
+  no budget, with no margin either, and with no cap on trials per setting either.
+
+### Readings of the spec that the owner has settled
+- There can be several metrics, each with its own bounds and limit. The goal names one of them,
+  which may have a limit or not.
+- One observation has to vouch for every limit of a setting. Two can't do so together, even where
+  that leaves out a setting that's surely safe.
+- A setting is proposed only until it has `trials_per_setting` observations, which is 1 by default.
+  So one unlucky reading can finish the exploration, and the outlook then says that it needs a retry.
+- A tie for the recommendation goes to the lowest setting, and not to the better best case.
+- No number of settings is promised. Where a limit cuts through them, time grows as the square of
+  their number, which shows beyond some 100,000. Exploring 10,000 takes seconds, with a margin too.
+- If one observation disproves a setting that was declared safe, exploration stops, and the pair
+  that's reported is that observation and that setting.
+- Nothing is recommended after a contradiction.
