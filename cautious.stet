@@ -9,6 +9,7 @@ must terminate
 must be proved
 
 import ./contradiction
+import ./cutoffs
 import ./distances
 import ./knowledge { Knowledge, advance_targets, initial_knowledge, is_next_target, is_target }
 import ./meaning {
@@ -21,6 +22,8 @@ import ./problem
 pub type Problem = problem.Problem
 pub type Goal = problem.Goal
 pub type BadProblem = problem.BadProblem
+pub type Cutoffs = cutoffs.Cutoffs
+pub type BadCutoffs = cutoffs.BadCutoffs
 pub type Observation = problem.Observation
 pub type Distances = distances.Distances
 pub type BadDistances = distances.BadDistances
@@ -32,7 +35,8 @@ pub type Contradiction = contradiction.Contradiction
 // What to do next.
 pub type Step =
   | trial(Proposal)
-  // No trial is left that could improve on the recommendation or enlarge the safe region.
+  // No trial is left that could improve on the recommendation or enlarge the safe region, or none
+  // that the cutoffs allow.
   | finished(Recommendation)
   // The problem isn't true of this system, so nothing more can be vouched for.
   | stopped(Contradiction)
@@ -75,6 +79,7 @@ pub BadObservation is Shown {
 // One exploration. It only gives advice: you apply each setting, and report what you measured.
 pub type Explorer {
   pub readonly problem: Problem,
+  pub readonly cutoffs: Cutoffs = Cutoffs {},
   // The position of the metric that the goal names.
   pub readonly goal_metric: Size,
   history: List<Observation> = [],
@@ -86,7 +91,7 @@ pub type Explorer {
   stopped_by: Contradiction? = none,
 }
   claim @problem.metrics.get(@goal_metric) is some(named) and @problem.goal.names(named)
-  claim @problem.is_sensible()
+  claim @problem.is_sensible() and @cutoffs.are_sensible()
   claim every seen in @history { is_observation(@problem, seen) }
   claim @settings.size == @problem.distances.setting_count()
   claim every setting, known in @settings { known.has_evidence_of(@problem, setting, @history) }
@@ -107,6 +112,7 @@ export fn Explorer.new(take problem: Problem) -> Explorer fails BadProblem {
 
   claim succeeds == (given.is_sensible() and any named in given.metrics { given.goal.names(named) })
   claim if succeeds { result.problem == given and result.history.is_empty() }
+  claim if succeeds { result.cutoffs == Cutoffs {} }
 
   problem.validate()
   goal_metric = problem.goal_metric()
@@ -114,6 +120,23 @@ export fn Explorer.new(take problem: Problem) -> Explorer fails BadProblem {
   var targets = List.filled(settings.size, Size(0))
   advance_targets(edit targets, problem, settings)
   Explorer { problem, goal_metric, settings, targets }
+}
+
+// Starts an exploration that may finish early.
+export fn Explorer.with_cutoffs(take problem: Problem, cutoffs: Cutoffs) -> Explorer
+    fails BadProblem | BadCutoffs {
+  spec given = old problem
+
+  claim succeeds
+    == (given.is_sensible()
+      and cutoffs.are_sensible()
+      and any named in given.metrics { given.goal.names(named) })
+  claim if succeeds { result.problem == given and result.history.is_empty() }
+  claim if succeeds { result.cutoffs == cutoffs }
+
+  explorer = Explorer.new(problem)
+  cutoffs.validate()
+  Explorer { ..explorer, cutoffs }
 }
 
 // Records a trial, with a reading for each metric in the problem's order. The setting needn't have
@@ -125,7 +148,7 @@ export fn Explorer.observe(edit self, setting: Int, readings: [Int]) fails BadOb
   }
 
   claim if fails { identical(self, old self) }
-  claim @problem == old @problem
+  claim @problem == old @problem and @cutoffs == old @cutoffs
   claim if old @stopped_by is not none { @stopped_by == old @stopped_by }
 
   if not @problem.has_setting(setting) { fail :unknown_setting(setting) }
@@ -255,7 +278,7 @@ fn Explorer.improvement(self, best: Recommendation) -> Proposal? {
 }
 
 fn Explorer.expansion(self) -> Proposal? {
-  proved require @stopped_by is none
+  proved require @has_tried_a_safe_setting()
 
   claim match result {
     some(proposal) => @permits(proposal)
@@ -306,9 +329,17 @@ fn Explorer.most_promising(self, candidates: [Int]) -> Int? {
 
 // The safe settings that have trials left.
 fn Explorer.available(self) -> List<Int> {
+  proved require @has_tried_a_safe_setting()
+
   claim every other: Int { result.has(other) == @may_try(other) }
 
+  if @trials_left() == 0 { return [] }
   @safe_settings().filter(setting => @settings[setting].trials < @problem.trials_per_setting)
+}
+
+// What's left of the budget, if there is one.
+fn Explorer.trials_left(self) -> Int? {
+  @cutoffs.budget.map(budget => max(budget - @history.size, 0))
 }
 
 // Those of them that could be better than the recommendation.
@@ -395,7 +426,18 @@ pub spec fn Explorer.best_score(self, setting: Int) -> Int {
 }
 
 pub spec fn Explorer.may_try(self, setting: Int) -> Bool {
-  @is_known_safe(setting) and trials_of(@history, setting) < @problem.trials_per_setting
+  @is_known_safe(setting)
+    and trials_of(@history, setting) < @problem.trials_per_setting
+    and not @is_out_of_budget()
+}
+
+// A budget can't finish the exploration until there's something to recommend.
+pub spec fn Explorer.is_out_of_budget(self) -> Bool {
+  @has_tried_a_safe_setting() and @cutoffs.budget is some(budget) and @history.size >= budget
+}
+
+pub spec fn Explorer.has_tried_a_safe_setting(self) -> Bool {
+  any setting in 0..@settings.size { @is_known_safe(setting) and trials_of(@history, setting) > 0 }
 }
 
 pub spec fn Explorer.may_beat(self, setting: Int, rival: Int) -> Bool {

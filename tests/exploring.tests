@@ -1,7 +1,7 @@
 // Whole explorations of random systems.
 
-import cautious { Explorer, Observation }
-import random
+import cautious { Cutoffs, Explorer, Observation }
+import random { Rng }
 import ./model { Model }
 import ./world { World }
 
@@ -30,11 +30,17 @@ test "a system that obeys its bounds is never harmed, and ends near its best saf
 }
 
 test "every answer matches the model, with stray trials and readings that break the bounds" {
+  has_cutoffs = each(false, true)
   var kinds = Set<Text>()
   for seed in 0..500 {
     var rng = random.new(seed)
     world = World.new(edit rng)
     var explorer = Explorer.new(world.problem), model = Model { problem: world.problem }
+    if has_cutoffs {
+      model.cutoffs = random_cutoffs(edit rng)
+      explorer = Explorer.with_cutoffs(world.problem, model.cutoffs)
+    }
+
     for _ in 0..10 {
       var setting = rng.below(model.settings().size)
       if rng.chance(0.8) and explorer.next() is :trial(proposal) { setting = proposal.setting }
@@ -48,6 +54,10 @@ test "every answer matches the model, with stray trials and readings that break 
 
   expect kinds.keys().sorted()
     == ["expand", "finished", "improve", "not safe", "start", "too steep"]
+}
+
+fn random_cutoffs(edit rng: Rng) -> Cutoffs {
+  Cutoffs { budget: if rng.chance(0.4) { rng.between(1, 8) } else { none } }
 }
 
 // Expects the two to give the very same answers, and returns what kind of step is next.

@@ -2,11 +2,11 @@
 // keeps no summaries, and finds what's possible by trying every number.
 
 import cautious {
-  Contradiction, Evidence, Interval, Limit, Observation, Problem, Proposal, Purpose, Recommendation,
-  Step,
+  Contradiction, Cutoffs, Evidence, Interval, Limit, Observation, Problem, Proposal, Purpose,
+  Recommendation, Step,
 }
 
-pub data Model { problem: Problem, history: List<Observation> = [] }
+pub data Model { problem: Problem, cutoffs: Cutoffs = Cutoffs {}, history: List<Observation> = [] }
 
 pub fn allows(limit: Limit, outcome: Int) -> Bool {
   match limit {
@@ -177,6 +177,7 @@ fn Model.trial(self, setting: Int, purpose: Purpose) -> Step {
 
 pub fn Model.next(self) -> Step {
   best = @recommendation() else return @trial(@problem.known_safe[0], :improve)
+  if @cutoffs.budget is some(budget) and @history.size >= budget { return :finished(best) }
   if @most_promising(@improvements(best.setting)) is some(setting) {
     return @trial(setting, :improve)
   }

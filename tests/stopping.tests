@@ -1,0 +1,78 @@
+// Worked examples of finishing early.
+
+import cautious { BadCutoffs, Cutoffs, Explorer, Metric, Observation, Problem, Proposal, Purpose }
+
+// Settings that are 10 apart, of which the first is declared safe. The goal is to maximize heat.
+fn tens(count: Size, noise: Int, slope: Int) -> Problem {
+  Problem {
+    distances: :points(List.filled_by(count, setting => [10 * setting])),
+    known_safe: [0],
+    metrics: [Metric { name: "heat", noise, slope, limit: :at_most(100) }],
+    goal: :maximize("heat"),
+  }
+}
+
+// README.md's example. Setting 2 has a power of 20, and so on.
+fn heater(cutoffs: Cutoffs) -> Explorer {
+  Explorer.with_cutoffs(tens(6, noise: 1, slope: 3), cutoffs)
+}
+
+fn heat_at(setting: Int) -> List<Int> { [20 + 20 * setting] }
+
+// Makes every trial that's proposed, and returns them.
+fn explore(edit explorer: Explorer) -> List<(Int, Purpose)> {
+  var trials = List<(Int, Purpose)>()
+  while explorer.next() is :trial(proposal) {
+    trials.push((proposal.setting, proposal.purpose))
+    explorer.observe(proposal.setting, heat_at(proposal.setting))
+  }
+
+  trials
+}
+
+fn finishes_with(explorer: Explorer, setting: Int) -> Bool {
+  explorer.next() is :finished(best) and best.setting == setting
+}
+
+test "it's finished once the budget is used up, but still takes observations" {
+  var explorer = heater(Cutoffs { budget: 2 })
+  expect explore(edit explorer) == [(0, :improve), (2, :improve)]
+  expect finishes_with(explorer, 2)
+
+  var stopped = copy explorer
+  stopped.observe(3, [200])
+  expect stopped.next() is :stopped(_)
+
+  explorer.observe(3, [80])
+  expect finishes_with(explorer, 3)
+}
+
+test "a budget that's just enough changes no trial" {
+  var explorer = heater(Cutoffs { budget: 3 })
+  expect explore(edit explorer) == [(0, :improve), (2, :improve), (3, :improve)]
+}
+
+test "the first declared setting is proposed, even with the budget used up" {
+  var explorer = heater(Cutoffs { budget: 1 })
+  explorer.observe(5, [120])
+  expect explore(edit explorer) == [(0, :improve)]
+  expect finishes_with(explorer, 0)
+}
+
+test "an observation that's refused uses none of the budget" {
+  var explorer = heater(Cutoffs { budget: 2 })
+  expect explorer.observe(6, [0]) fails :unknown_setting(6)
+  expect explore(edit explorer).size == 2
+}
+
+test "a budget below 1 is refused, with the reason" {
+  budget = each(0, -1, Int.min_value())
+  expect heater(Cutoffs { budget }) fails :budget_below_one(budget)
+  expect "{BadCutoffs.budget_below_one(0)}" == "the budget has to be at least 1 trial, but is 0"
+}
+
+test "a fault in the problem is reported before one in the cutoffs" {
+  expect Explorer.with_cutoffs(tens(0, noise: 1, slope: 3), Cutoffs {
+    budget: 0,
+  }) fails :unknown_safe_setting(0)
+}
