@@ -11,7 +11,9 @@ must be proved
 import ./contradiction
 import ./cutoffs
 import ./distances
-import ./knowledge { Knowledge, advance_targets, initial_knowledge, is_next_target, is_target }
+import ./knowledge {
+  Knowledge, advance_targets, find_best, is_best, initial_knowledge, is_next_target, is_target,
+}
 import ./meaning {
   ceiling, change, floor, is_consistent, is_first_voucher, is_in_region, is_observation, may_add,
   may_exceed, ranks_first, trials_of,
@@ -84,6 +86,8 @@ pub type Explorer {
   pub readonly goal_metric: Size,
   history: List<Observation> = [],
   settings: List<Knowledge>,
+  // The setting to recommend, unless the exploration has been stopped.
+  best: Size? = none,
   // For each safe setting, the first one outside the region that a trial of it could vouch for, or
   // the number of settings if there's none.
   targets: List<Size>,
@@ -96,6 +100,7 @@ pub type Explorer {
   claim @settings.size == @problem.distances.setting_count()
   claim every setting, known in @settings { known.has_evidence_of(@problem, setting, @history) }
   claim every setting, known in @settings { known.has_results_of(@problem, setting, @history) }
+  claim is_best(@problem, @goal_metric, @settings, @best)
   claim @targets.size == @settings.size and every setting, known in @settings {
     if known.is_safe() {
       is_next_target(@problem, @settings, setting, 0, @targets[setting])
@@ -163,6 +168,7 @@ export fn Explorer.observe(edit self, setting: Int, readings: [Int]) fails BadOb
 
   @history.push(observation)
   for other in 0..@settings.size { @settings[other].learn(@problem, other, @history) }
+  @best = find_best(@problem, @goal_metric, @settings)
 
   // Learning makes no new targets, so those that were passed stay passed. An importer proves this
   // function again, without proofs/found, and its search can run out if it has to discover that.
@@ -197,7 +203,7 @@ export fn Explorer.next(self) -> Step {
 // Of the safe settings that have been tried, the one whose worst case is best. It's none until one
 // has been tried, and after a contradiction.
 export fn Explorer.recommendation(self) -> Recommendation? {
-  claim if result is some(chosen) { @justifies(chosen) }
+  claim if result is some(chosen) { @justifies(chosen) and @best == chosen.setting }
   claim every other in 0..@settings.size {
     if @is_known_safe(other) and trials_of(@history, other) > 0 {
       result is some(chosen)
@@ -205,21 +211,9 @@ export fn Explorer.recommendation(self) -> Recommendation? {
     }
   }
 
-  goal = @problem.goal
-  var best: Recommendation? = none
-  for setting, known in @settings {
-    if known.trials == 0 { continue }
-    evidence = @evidence(setting) else continue
-    outcome = known.outcomes[@goal_metric]
-    if best is some(leader)
-        and not goal.is_better(goal.worst_case(outcome), goal.worst_case(leader.outcome)) {
-      continue
-    }
-
-    best = Recommendation { setting, evidence, outcome }
-  }
-
-  best
+  setting = try @best
+  evidence = try @evidence(setting)
+  Recommendation { setting, evidence, outcome: @settings[setting].outcomes[@goal_metric] }
 }
 
 // Why a setting is safe, or none if it isn't known to be. After a contradiction, no setting is.
@@ -278,7 +272,7 @@ fn Explorer.improvement(self, best: Recommendation) -> Proposal? {
 }
 
 fn Explorer.expansion(self) -> Proposal? {
-  proved require @has_tried_a_safe_setting()
+  proved require @stopped_by is none and @best is not none
 
   claim match result {
     some(proposal) => @permits(proposal)
@@ -329,7 +323,7 @@ fn Explorer.most_promising(self, candidates: [Int]) -> Int? {
 
 // The safe settings that have trials left.
 fn Explorer.available(self) -> List<Int> {
-  proved require @has_tried_a_safe_setting()
+  proved require @best is not none
 
   claim every other: Int { result.has(other) == @may_try(other) }
 
@@ -433,11 +427,7 @@ pub spec fn Explorer.may_try(self, setting: Int) -> Bool {
 
 // A budget can't finish the exploration until there's something to recommend.
 pub spec fn Explorer.is_out_of_budget(self) -> Bool {
-  @has_tried_a_safe_setting() and @cutoffs.budget is some(budget) and @history.size >= budget
-}
-
-pub spec fn Explorer.has_tried_a_safe_setting(self) -> Bool {
-  any setting in 0..@settings.size { @is_known_safe(setting) and trials_of(@history, setting) > 0 }
+  @best is not none and @cutoffs.budget is some(budget) and @history.size >= budget
 }
 
 pub spec fn Explorer.may_beat(self, setting: Int, rival: Int) -> Bool {

@@ -2,7 +2,7 @@
 
 import ./meaning {
   ceiling, distance_of, floor, is_first_voucher, is_observation, is_setting, is_well_formed,
-  may_clear, rows_of, shows_safe, trials_of,
+  may_clear, ranks_first, rows_of, shows_safe, trials_of,
 }
 import ./metric { Interval, unknown }
 import ./problem { Observation, Problem }
@@ -55,6 +55,32 @@ pub fn Knowledge.learn(edit self, problem: Problem, setting: Int, history: [Obse
 }
 
 pub fn Knowledge.is_safe(self) -> Bool { @is_declared_safe or @voucher is not none }
+
+// Of the safe settings that have been tried, the one whose worst case is best.
+pub fn find_best(problem: Problem, goal_metric: Size, settings: [Knowledge]) -> Size? {
+  proved require covers(problem, settings) and goal_metric < problem.metrics.size
+
+  claim is_best(problem, goal_metric, settings, result)
+
+  goal = problem.goal
+  var best: Size? = none
+  for setting, known in settings {
+    invariant is_best(problem, goal_metric, settings[..setting], best)
+
+    if known.trials == 0 or not known.is_safe() { continue }
+    if best is some(leader)
+        and not goal.is_better(
+          goal.worst_case(known.outcomes[goal_metric]),
+          goal.worst_case(settings[leader].outcomes[goal_metric]),
+        ) {
+      continue
+    }
+
+    best = setting
+  }
+
+  best
+}
 
 // Whether a trial of this setting could vouch for one at this distance.
 fn Knowledge.could_vouch(self, problem: Problem, distance: Int) -> Bool {
@@ -170,6 +196,32 @@ pub spec fn Knowledge.has_results_of(
       outcomes.low == floor(problem, metric, history, setting)
         and outcomes.high == ceiling(problem, metric, history, setting)
     }
+}
+
+// Whether this setting leads those that are safe and have been tried, or there are none.
+pub spec fn is_best(
+  problem: Problem,
+  goal_metric: Int,
+  settings: [Knowledge],
+  best: Size?,
+) -> Bool {
+  setting = best else return every known in settings { not known.is_contender() }
+  leader = settings.get(setting) else return false
+  score = leader.worst_score(problem, goal_metric)
+  leader.is_contender() and every other, known in settings {
+    if known.is_contender() {
+      ranks_first(setting, score, other, known.worst_score(problem, goal_metric))
+    }
+  }
+}
+
+spec fn Knowledge.is_contender(self) -> Bool {
+  @trials > 0 and (@is_declared_safe or @voucher is not none)
+}
+
+spec fn Knowledge.worst_score(self, problem: Problem, goal_metric: Int) -> Int {
+  outcomes = @outcomes.get(goal_metric) else return 0
+  if problem.goal is :maximize(_) { outcomes.low } else { -outcomes.high }
 }
 
 pub spec fn Knowledge.may_vouch(self, problem: Problem, distance: Int) -> Bool {
