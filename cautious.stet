@@ -11,12 +11,13 @@ must be proved
 import ./contradiction
 import ./cutoffs
 import ./distances
+import ./gain { gain_over }
 import ./knowledge {
   Knowledge, advance_targets, find_best, is_best, initial_knowledge, is_next_target, is_target,
 }
 import ./meaning {
-  ceiling, change, floor, is_consistent, is_first_voucher, is_in_region, is_observation, may_add,
-  may_exceed, ranks_first, trials_of,
+  ceiling, floor, gain_of, is_consistent, is_first_voucher, is_in_region, is_observation, may_add,
+  ranks_first, trials_of,
 }
 import ./metric
 import ./problem
@@ -351,7 +352,7 @@ fn Explorer.improvements(self, best: Recommendation) -> List<Int> {
       found.has(other) == (available[..at].has(other) and @may_beat(other, best.setting))
     }
 
-    if @could_improve(setting, best) { found.push(setting) }
+    if @gain(setting, best) > 0 { found.push(setting) }
   }
 
   found
@@ -365,18 +366,12 @@ fn Explorer.best_case(self, setting: Int) -> i128 {
   @problem.goal.best_case(@settings[setting].outcomes[@goal_metric])
 }
 
-fn Explorer.could_improve(self, setting: Int, best: Recommendation) -> Bool {
-  proved require @justifies(best) and @is_known_safe(setting)
+fn Explorer.gain(self, setting: Int, best: Recommendation) -> i128 {
+  proved require @justifies(best) and 0 <= setting < @settings.size
 
-  claim result == @may_beat(setting, best.setting)
+  claim result == gain_of(@problem, @goal_metric, @history, best.setting, setting)
 
-  measured = @problem.metrics[@goal_metric]
-  if measured.slope <= 0 or @problem.distances.between(best.setting, setting) <= 0 { return false }
-
-  // Both settings are safe, so neither's outcome can be beyond the goal's own limit.
-  goal = @problem.goal
-  hoped = goal.best_case(measured.limit.narrow(@settings[setting].outcomes[@goal_metric]))
-  goal.is_better(hoped, goal.worst_case(measured.limit.narrow(best.outcome)))
+  gain_over(@problem, @goal_metric, @history, @settings, best.setting, setting)
 }
 
 // The claims above are written in these terms, and those of meaning.stet.
@@ -431,10 +426,7 @@ pub spec fn Explorer.is_out_of_budget(self) -> Bool {
 }
 
 pub spec fn Explorer.may_beat(self, setting: Int, rival: Int) -> Bool {
-  change(@problem, @goal_metric, rival, setting) > 0 and match @problem.goal {
-    :maximize(_) => may_exceed(@problem, @goal_metric, @history, setting, rival)
-    :minimize(_) => may_exceed(@problem, @goal_metric, @history, rival, setting)
-  }
+  gain_of(@problem, @goal_metric, @history, rival, setting) > 0
 }
 
 // Whether a trial may serve its purpose, and its target is the lowest that it may add.

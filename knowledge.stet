@@ -170,6 +170,13 @@ pub spec fn covers(problem: Problem, settings: [Knowledge]) -> Bool {
     and every known in settings { known.outcomes.size == problem.metrics.size }
 }
 
+// Whether the summaries are those of this history.
+pub spec fn summarizes(problem: Problem, settings: [Knowledge], history: [Observation]) -> Bool {
+  covers(problem, settings)
+    and (every seen in history { is_observation(problem, seen) })
+    and every setting, known in settings { known.has_results_of(problem, setting, history) }
+}
+
 // Whether this rightly says why the setting is safe, or that nothing shows it to be.
 pub spec fn Knowledge.has_evidence_of(
   self,

@@ -231,22 +231,38 @@ pub spec fn ceiling(problem: Problem, metric: Int, history: [Observation], setti
   min(ceiling(problem, metric, earlier, setting), highest(problem, metric, latest, setting))
 }
 
-// Whether the observations let one setting's outcome be above another's, with both of them safe.
-pub spec fn may_exceed(
+// How far the observations let one setting's outcome be above another's, with both of them safe.
+pub spec fn most_above(
   problem: Problem,
   metric: Int,
   history: [Observation],
   above: Int,
   below: Int,
-) -> Bool {
+) -> Int {
   high = ceiling(problem, metric, history, above)
   low = floor(problem, metric, history, below)
   match limit_of(problem, metric) {
-    :unlimited => high > low
-    :at_most(most) => min(high, most) > low
-    :at_least(least) => high > max(low, least)
-    :between(least, most) => min(high, most) > max(low, least)
+    :unlimited => high - low
+    :at_most(most) => min(high, most) - low
+    :at_least(least) => high - max(low, least)
+    :between(least, most) => min(high, most) - max(low, least)
   }
+}
+
+// The most by which a setting could beat a rival, where the metric is the goal's.
+pub spec fn gain_of(
+  problem: Problem,
+  metric: Int,
+  history: [Observation],
+  rival: Int,
+  setting: Int,
+) -> Int {
+  lead = match problem.goal {
+    :maximize(_) => most_above(problem, metric, history, setting, rival)
+    :minimize(_) => most_above(problem, metric, history, rival, setting)
+  }
+
+  max(min(change(problem, metric, rival, setting), lead), 0)
 }
 
 // Whether an outcome from low to high could give a reading that's within the limit by a margin of

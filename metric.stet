@@ -32,7 +32,7 @@ internal fn Metric.outcomes(self, reading: Int, distance: Int) -> Interval {
   Interval { low: reading - doubt, high: reading + doubt }
 }
 
-fn Metric.max_change(self, distance: Int) -> i128 { i128(@slope) * distance }
+internal fn Metric.max_change(self, distance: Int) -> i128 { i128(@slope) * distance }
 
 // Whether two readings differ by more than their noise and the distance between them can explain.
 internal fn Metric.is_too_steep(self, a: Int, b: Int, distance: Int) -> Bool {

@@ -1,0 +1,28 @@
+// How much a setting could beat the recommendation by.
+
+import ./knowledge { Knowledge, summarizes }
+import ./meaning { gain_of, is_setting }
+import ./problem { Observation, Problem }
+
+// The most by which a setting could beat the best one, in the goal's units, if it's within the
+// limits. Only the proof reads the history.
+pub fn gain_over(
+  problem: Problem,
+  goal_metric: Size,
+  history: [Observation],
+  settings: [Knowledge],
+  best: Int,
+  setting: Int,
+) -> i128 {
+  proved require summarizes(problem, settings, history) and not history.is_empty()
+  proved require problem.is_sensible() and goal_metric < problem.metrics.size
+  proved require is_setting(problem, best) and is_setting(problem, setting)
+
+  claim result == gain_of(problem, goal_metric, history, best, setting)
+
+  (goal, measured) = (problem.goal, problem.metrics[goal_metric])
+  hoped = goal.best_case(measured.limit.narrow(settings[setting].outcomes[goal_metric]))
+  feared = goal.worst_case(measured.limit.narrow(settings[best].outcomes[goal_metric]))
+  if not goal.is_better(hoped, feared) { return 0 }
+  min((hoped - feared).abs(), measured.max_change(problem.distances.between(best, setting)))
+}
