@@ -12,15 +12,14 @@ import ./contradiction
 import ./cutoffs
 import ./distances
 import ./gain { gain_over }
-import ./knowledge {
-  Knowledge, advance_targets, find_best, is_best, initial_knowledge, is_next_target, is_target,
-}
+import ./knowledge { Knowledge, find_best, initial_knowledge, is_best }
 import ./meaning {
   ceiling, floor, gain_of, is_consistent, is_first_voucher, is_in_region, is_observation, may_add,
   ranks_first, trials_of,
 }
 import ./metric
 import ./problem
+import ./targets { Targets, may_reach, outside_region }
 
 pub type Problem = problem.Problem
 pub type Goal = problem.Goal
@@ -89,9 +88,8 @@ pub type Explorer {
   settings: List<Knowledge>,
   // The setting to recommend, unless the exploration has been stopped.
   best: Size? = none,
-  // For each safe setting, the first one outside the region that a trial of it could vouch for, or
-  // the number of settings if there's none.
-  targets: List<Size>,
+  // These want every setting that's outside the region.
+  targets: Targets,
   // The first one that was found. After it, nothing is vouched for, proposed or recommended.
   stopped_by: Contradiction? = none,
 }
@@ -102,13 +100,8 @@ pub type Explorer {
   claim every setting, known in @settings { known.has_evidence_of(@problem, setting, @history) }
   claim every setting, known in @settings { known.has_results_of(@problem, setting, @history) }
   claim is_best(@problem, @goal_metric, @settings, @best)
-  claim @targets.size == @settings.size and every setting, known in @settings {
-    if known.is_safe() {
-      is_next_target(@problem, @settings, setting, 0, @targets[setting])
-    } else {
-      @targets[setting] == 0
-    }
-  }
+  claim @targets.are_right(@problem, @settings)
+  claim every setting, known in @settings { @targets.wanted[setting] == not known.is_safe() }
   claim (@stopped_by is none) == is_consistent(@problem, @history)
   claim if @stopped_by is some(reason) { reason.is_real(@problem, @history) }
   claim if @stopped_by is some(reason) { reason.is_first(@problem, @history) }
@@ -123,8 +116,7 @@ export fn Explorer.new(take problem: Problem) -> Explorer fails BadProblem {
   problem.validate()
   goal_metric = problem.goal_metric()
   settings = initial_knowledge(problem)
-  var targets = List.filled(settings.size, Size(0))
-  advance_targets(edit targets, problem, settings)
+  targets = Targets.new(problem, settings, outside_region(settings))
   Explorer { problem, goal_metric, settings, targets }
 }
 
@@ -175,11 +167,11 @@ export fn Explorer.observe(edit self, setting: Int, readings: [Int]) fails BadOb
   // function again, without proofs/found, and its search can run out if it has to discover that.
   prove every from in 0..@settings.size {
     every to in 0..@settings.size {
-      if is_target(@problem, @settings, from, to) { is_target(@problem, old @settings, from, to) }
+      if may_reach(@problem, @settings, from, to) { may_reach(@problem, old @settings, from, to) }
     }
   }
 
-  advance_targets(edit @targets, @problem, @settings)
+  @targets.update(@problem, @settings, outside_region(@settings))
 }
 
 // What to do next. The answer stays the same until something is observed.
@@ -285,12 +277,14 @@ fn Explorer.expansion(self) -> Proposal? {
 
   prove every from in 0..@settings.size {
     every to in 0..@settings.size {
-      is_target(@problem, @settings, from, to) == may_add(@problem, @history, from, to)
+      (@targets.wanted[to] and may_reach(@problem, @settings, from, to))
+        == may_add(@problem, @history, from, to)
     }
   }
 
-  setting = try @most_promising(@available().filter(other => @targets[other] < @settings.size))
-  @propose(setting, :expand(@targets[setting]))
+  firsts = @targets.firsts
+  setting = try @most_promising(@available().filter(other => firsts[other] < @settings.size))
+  @propose(setting, :expand(firsts[setting]))
 }
 
 fn Explorer.propose(self, setting: Int, purpose: Purpose) -> Proposal {

@@ -1,8 +1,8 @@
 // A running summary of what's known about one setting, so that no decision has to read the history.
 
 import ./meaning {
-  ceiling, distance_of, floor, is_first_voucher, is_observation, is_setting, is_well_formed,
-  may_clear, ranks_first, rows_of, shows_safe, trials_of,
+  ceiling, floor, is_first_voucher, is_observation, is_setting, is_well_formed, may_clear,
+  ranks_first, rows_of, shows_safe, trials_of,
 }
 import ./metric { Interval, unknown }
 import ./problem { Observation, Problem }
@@ -83,7 +83,7 @@ pub fn find_best(problem: Problem, goal_metric: Size, settings: [Knowledge]) -> 
 }
 
 // Whether a trial of this setting could vouch for one at this distance.
-fn Knowledge.could_vouch(self, problem: Problem, distance: Int) -> Bool {
+pub fn Knowledge.could_vouch(self, problem: Problem, distance: Int) -> Bool {
   proved require @outcomes.size == problem.metrics.size
 
   claim result == @may_vouch(problem, distance)
@@ -93,74 +93,6 @@ fn Knowledge.could_vouch(self, problem: Problem, distance: Int) -> Bool {
   }
 
   true
-}
-
-// Moves each safe setting's target on to the first setting that a trial of it could add to the safe
-// region, or to the end. The region only grows and outcomes only narrow, so a target that's been
-// passed never needs a second look, and a whole exploration passes each pair of settings just once.
-pub fn advance_targets(edit targets: [Size], problem: Problem, settings: [Knowledge]) {
-  require targets.size == settings.size
-  proved require covers(problem, settings)
-
-  claim every setting, known in settings {
-    if known.is_safe() {
-      is_next_target(problem, settings, setting, (old targets)[setting], targets[setting])
-    } else {
-      targets[setting] == (old targets)[setting]
-    }
-  }
-
-  runs = safe_runs(settings)
-  for setting, known in settings {
-    if known.is_safe() {
-      targets[setting] = next_target(problem, settings, runs, setting, targets[setting])
-    }
-  }
-}
-
-// For each setting, how many safe ones come straight after it. A search skips those in one step, so
-// it takes no longer when the region is large.
-fn safe_runs(settings: [Knowledge]) -> List<Size> {
-  claim are_safe_runs(settings, result)
-
-  var runs = List.filled(settings.size, Size(0))
-  for at in reverse 1..settings.size {
-    if settings[at].is_safe() { runs[at - 1] = runs[at] + 1 }
-  }
-
-  runs
-}
-
-fn next_target(
-  problem: Problem,
-  settings: [Knowledge],
-  runs: [Size],
-  setting: Int,
-  start: Size,
-) -> Size {
-  proved require covers(problem, settings) and 0 <= setting < settings.size
-  proved require are_safe_runs(settings, runs)
-
-  claim is_next_target(problem, settings, setting, start, result)
-
-  var target = start
-  while target < settings.size {
-    if not settings[target].is_safe() {
-      distance = problem.distances.between(setting, target)
-      if settings[setting].could_vouch(problem, distance) { return target }
-    }
-
-    target += 1 + runs[target]
-  }
-
-  settings.size
-}
-
-// Whether each setting is followed by at least as many safe ones as its run says.
-spec fn are_safe_runs(settings: [Knowledge], runs: [Size]) -> Bool {
-  runs.size == settings.size and every at, run in runs {
-    at + run < settings.size and every after in at + 1..at + 1 + run { settings[after].is_safe() }
-  }
 }
 
 // Whether there's a distance for each pair of settings, and a summary of each setting and metric.
@@ -235,24 +167,4 @@ pub spec fn Knowledge.may_vouch(self, problem: Problem, distance: Int) -> Bool {
   every at, metric in problem.metrics {
     @outcomes.get(at) is some(outcomes) and may_clear(metric, outcomes.low, outcomes.high, distance)
   }
-}
-
-pub spec fn is_target(problem: Problem, settings: [Knowledge], setting: Int, target: Int) -> Bool {
-  settings.get(target) is some(there)
-    and not there.is_declared_safe
-    and there.voucher is none
-    and settings.get(setting) is some(here)
-    and here.may_vouch(problem, distance_of(problem.distances, setting, target))
-}
-
-// Whether a search from start should end at found.
-pub spec fn is_next_target(
-  problem: Problem,
-  settings: [Knowledge],
-  setting: Int,
-  start: Int,
-  found: Int,
-) -> Bool {
-  (found == settings.size or is_target(problem, settings, setting, found))
-    and every passed in start..found { not is_target(problem, settings, setting, passed) }
 }
