@@ -11,7 +11,7 @@ must be proved
 import ./contradiction
 import ./cutoffs
 import ./distances
-import ./gain { gain_over }
+import ./gain { gain_over, worth_reaching }
 import ./knowledge { Knowledge, find_best, initial_knowledge, is_best }
 import ./meaning {
   ceiling, floor, gain_of, is_consistent, is_first_voucher, is_in_region, is_observation, may_add,
@@ -49,7 +49,8 @@ pub data Proposal { setting: Int, purpose: Purpose, evidence: Evidence }
 pub type Purpose =
   // The setting may be better than the recommendation, or there's no recommendation yet.
   | improve
-  // It can't be better, but its readings may vouch for the target, which isn't known to be safe.
+  // It can't be better, or not by more than the margin, but its readings may vouch for the target,
+  // which isn't known to be safe.
   | expand(target: Int)
 
 // Why a setting is safe.
@@ -90,6 +91,9 @@ pub type Explorer {
   best: Size? = none,
   // These want every setting that's outside the region.
   targets: Targets,
+  // These want only those whose gain is more than the margin. They're kept once there's both a
+  // margin and a best setting.
+  margin_targets: Targets? = none,
   // The first one that was found. After it, nothing is vouched for, proposed or recommended.
   stopped_by: Contradiction? = none,
 }
@@ -102,6 +106,17 @@ pub type Explorer {
   claim is_best(@problem, @goal_metric, @settings, @best)
   claim @targets.are_right(@problem, @settings)
   claim every setting, known in @settings { @targets.wanted[setting] == not known.is_safe() }
+  claim (@margin_targets is not none) == (@cutoffs.margin is not none and @best is not none)
+  claim if @margin_targets is some(kept) { kept.are_right(@problem, @settings) }
+  claim if @margin_targets is some(kept)
+      and @cutoffs.margin is some(margin)
+      and @best is some(best) {
+        every setting, known in @settings {
+          kept.wanted[setting]
+            == (not known.is_safe()
+              and gain_of(@problem, @goal_metric, @history, best, setting) > margin)
+        }
+      }
   claim (@stopped_by is none) == is_consistent(@problem, @history)
   claim if @stopped_by is some(reason) { reason.is_real(@problem, @history) }
   claim if @stopped_by is some(reason) { reason.is_first(@problem, @history) }
@@ -172,6 +187,14 @@ export fn Explorer.observe(edit self, setting: Int, readings: [Int]) fails BadOb
   }
 
   @targets.update(@problem, @settings, outside_region(@settings))
+  if @cutoffs.margin is some(margin) and @best is some(best) {
+    wanted = worth_reaching(@problem, @goal_metric, @history, @settings, best, margin)
+    if edit @margin_targets is some(kept) {
+      kept.update(@problem, @settings, wanted)
+    } else {
+      @margin_targets = Targets.new(@problem, @settings, wanted)
+    }
+  }
 }
 
 // What to do next. The answer stays the same until something is observed.
@@ -282,7 +305,7 @@ fn Explorer.expansion(self) -> Proposal? {
     }
   }
 
-  firsts = @targets.firsts
+  firsts = if @margin_targets is some(kept) { kept.firsts } else { @targets.firsts }
   setting = try @most_promising(@available().filter(other => firsts[other] < @settings.size))
   @propose(setting, :expand(firsts[setting]))
 }
@@ -331,7 +354,7 @@ fn Explorer.trials_left(self) -> Int? {
   @cutoffs.budget.map(budget => max(budget - @history.size, 0))
 }
 
-// Those of them that could be better than the recommendation.
+// Those of them that could be better than the recommendation, by more than any margin.
 fn Explorer.improvements(self, best: Recommendation) -> List<Int> {
   proved require @justifies(best)
 
@@ -346,7 +369,7 @@ fn Explorer.improvements(self, best: Recommendation) -> List<Int> {
       found.has(other) == (available[..at].has(other) and @may_beat(other, best.setting))
     }
 
-    if @gain(setting, best) > 0 { found.push(setting) }
+    if @gain(setting, best) > (@cutoffs.margin else 0) { found.push(setting) }
   }
 
   found
@@ -420,7 +443,13 @@ pub spec fn Explorer.is_out_of_budget(self) -> Bool {
 }
 
 pub spec fn Explorer.may_beat(self, setting: Int, rival: Int) -> Bool {
-  gain_of(@problem, @goal_metric, @history, rival, setting) > 0
+  gain_of(@problem, @goal_metric, @history, rival, setting) > (@cutoffs.margin else 0)
+}
+
+// Whether a trial of the setting could add the target, whose gain is more than any margin.
+pub spec fn Explorer.may_aim_at(self, setting: Int, target: Int) -> Bool {
+  may_add(@problem, @history, setting, target)
+    and (@cutoffs.margin is none or (@best is some(best) and @may_beat(target, best)))
 }
 
 // Whether a trial may serve its purpose, and its target is the lowest that it may add.
@@ -428,8 +457,8 @@ pub spec fn Explorer.is_useful(self, proposal: Proposal, best: Recommendation?) 
   match proposal.purpose {
     :improve => if best is some(rival) { @may_beat(proposal.setting, rival.setting) } else { true }
     :expand(target) => 0 <= target < @settings.size
-      and may_add(@problem, @history, proposal.setting, target)
-      and every lower in 0..target { not may_add(@problem, @history, proposal.setting, lower) }
+      and @may_aim_at(proposal.setting, target)
+      and every lower in 0..target { not @may_aim_at(proposal.setting, lower) }
   }
 }
 
@@ -444,7 +473,7 @@ pub spec fn Explorer.has_no_improvement(self, best: Int) -> Bool {
 pub spec fn Explorer.has_no_expansion(self) -> Bool {
   every setting in 0..@settings.size {
     if @may_try(setting) {
-      every target in 0..@settings.size { not may_add(@problem, @history, setting, target) }
+      every target in 0..@settings.size { not @may_aim_at(setting, target) }
     }
   }
 }
@@ -469,9 +498,7 @@ pub spec fn Explorer.leads_improvements(self, setting: Int, best: Int) -> Bool {
 pub spec fn Explorer.leads_expansions(self, setting: Int) -> Bool {
   every other in 0..@settings.size {
     every target in 0..@settings.size {
-      if @may_try(other) and may_add(@problem, @history, other, target) {
-        @outranks(setting, other)
-      }
+      if @may_try(other) and @may_aim_at(other, target) { @outranks(setting, other) }
     }
   }
 }

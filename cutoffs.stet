@@ -4,16 +4,20 @@
 // Problem's fields or BadProblem's cases, so adding one there would stop their programs building.
 
 pub data Cutoffs {
+  // A trial is proposed only if its setting, or an expansion's target, could beat the
+  // recommendation by more than this, in the goal's units.
+  margin: i128? = none,
   // It's finished once there are this many observations, whether or not they were proposed.
   budget: Int? = none,
 }
 
 // Why some cutoffs were refused.
-pub type BadCutoffs = budget_below_one(budget: Int)
+pub type BadCutoffs = negative_margin(margin: i128) | budget_below_one(budget: Int)
 
 pub BadCutoffs is Shown {
   fn text(self) -> Text {
     match self {
+      :negative_margin(margin) => "the margin can't be negative, but is {margin}"
       :budget_below_one(budget) => "the budget has to be at least 1 trial, but is {budget}"
     }
   }
@@ -22,9 +26,8 @@ pub BadCutoffs is Shown {
 internal fn Cutoffs.validate(self) fails BadCutoffs {
   claim succeeds == @are_sensible()
 
+  if @margin is some(margin) and margin < 0 { fail :negative_margin(margin) }
   if @budget is some(budget) and budget < 1 { fail :budget_below_one(budget) }
 }
 
-pub spec fn Cutoffs.are_sensible(self) -> Bool {
-  if @budget is some(budget) { budget >= 1 } else { true }
-}
+pub spec fn Cutoffs.are_sensible(self) -> Bool { (@margin else 0) >= 0 and (@budget else 1) >= 1 }

@@ -26,3 +26,28 @@ pub fn gain_over(
   if not goal.is_better(hoped, feared) { return 0 }
   min((hoped - feared).abs(), measured.max_change(problem.distances.between(best, setting)))
 }
+
+// Whether each setting is outside the region, with a gain that's more than the margin.
+pub fn worth_reaching(
+  problem: Problem,
+  goal_metric: Size,
+  history: [Observation],
+  settings: [Knowledge],
+  best: Int,
+  margin: i128,
+) -> List<Bool> {
+  proved require summarizes(problem, settings, history) and not history.is_empty()
+  proved require problem.is_sensible() and goal_metric < problem.metrics.size
+  proved require is_setting(problem, best)
+
+  claim result.size == settings.size
+  claim every setting, known in settings {
+    result[setting]
+      == (not known.is_safe() and gain_of(problem, goal_metric, history, best, setting) > margin)
+  }
+
+  List.filled_by(settings.size, setting => {
+    not settings[setting].is_safe()
+      and gain_over(problem, goal_metric, history, settings, best, setting) > margin
+  })
+}

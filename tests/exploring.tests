@@ -57,7 +57,10 @@ test "every answer matches the model, with stray trials and readings that break 
 }
 
 fn random_cutoffs(edit rng: Rng) -> Cutoffs {
-  Cutoffs { budget: if rng.chance(0.4) { rng.between(1, 8) } else { none } }
+  var cutoffs = Cutoffs {}
+  if rng.chance(0.8) { cutoffs.margin = i128(rng.below(8)) }
+  if rng.chance(0.3) { cutoffs.budget = rng.between(1, 8) }
+  cutoffs
 }
 
 // Expects the two to give the very same answers, and returns what kind of step is next.

@@ -141,12 +141,26 @@ fn Model.safe_scores(self, setting: Int) -> List<Int> {
   @scores(setting).filter(score => allows(@problem.metrics[metric].limit, sign * score))
 }
 
+// The most by which a setting beats the best, in any pair of safe outcomes that the slope allows.
+pub fn Model.gain(self, setting: Int, best: Int) -> Int {
+  change = @change(@goal().0, setting, best)
+  rivals = @safe_scores(best)
+  leads = @safe_scores(setting).flat_map(score => rivals.map(rival => score - rival))
+  leads.filter(lead => 0 < lead <= change).max() else 0
+}
+
+fn Model.passes_margin(self, setting: Int, best: Int) -> Bool {
+  margin = @cutoffs.margin else return true
+  @gain(setting, best) > margin
+}
+
 // The settings that are better than the best in some pair of outcomes that the slope allows.
 fn Model.improvements(self, best: Int) -> List<Int> {
   rivals = @safe_scores(best)
   @available().filter(setting => {
     change = @change(@goal().0, setting, best)
     @safe_scores(setting).any(score => rivals.any(rival => 0 < score - rival <= change))
+      and @passes_margin(setting, best)
   })
 }
 
@@ -162,9 +176,12 @@ fn Model.could_vouch(self, setting: Int, target: Int) -> Bool {
   })
 }
 
-// The lowest setting outside the region that a trial of this one could vouch for.
-fn Model.target(self, setting: Int) -> Int? {
-  @settings().first_where(target => @evidence(target) is none and @could_vouch(setting, target))
+// The lowest setting outside the region that a trial of this one could vouch for, and that's worth
+// it.
+fn Model.target(self, setting: Int, best: Int) -> Int? {
+  @settings().first_where(target => {
+    @evidence(target) is none and @could_vouch(setting, target) and @passes_margin(target, best)
+  })
 }
 
 fn Model.most_promising(self, choices: [Int]) -> Int? {
@@ -182,7 +199,7 @@ pub fn Model.next(self) -> Step {
     return @trial(setting, :improve)
   }
 
-  expansions = @available().filter(other => @target(other) is not none)
+  expansions = @available().filter(other => @target(other, best.setting) is not none)
   setting = @most_promising(expansions) else return :finished(best)
-  @trial(setting, :expand(@target(setting) else panic("no target")))
+  @trial(setting, :expand(@target(setting, best.setting) else panic("no target")))
 }

@@ -1,6 +1,6 @@
 // Worked examples of finishing early.
 
-import cautious { BadCutoffs, Cutoffs, Explorer, Metric, Observation, Problem, Proposal, Purpose }
+import cautious { BadCutoffs, Cutoffs, Explorer, Metric, Problem, Proposal, Purpose }
 
 // Settings that are 10 apart, of which the first is declared safe. The goal is to maximize heat.
 fn tens(count: Size, noise: Int, slope: Int) -> Problem {
@@ -63,6 +63,61 @@ test "an observation that's refused uses none of the budget" {
   var explorer = heater(Cutoffs { budget: 2 })
   expect explorer.observe(6, [0]) fails :unknown_setting(6)
   expect explore(edit explorer).size == 2
+}
+
+test "a trial is proposed only for a gain that's more than the margin" {
+  (margin, trials) = each(
+    (29, [(0, Purpose.improve), (2, Purpose.improve), (3, Purpose.improve)][..]),
+    (30, [(0, Purpose.improve), (2, Purpose.improve), (3, Purpose.expand(4))][..]),
+    (41, [(0, Purpose.improve), (2, Purpose.improve)][..]),
+  )
+
+  var explorer = heater(Cutoffs { margin: i128(margin) })
+  expect explore(edit explorer) == trials
+  expect finishes_with(explorer, trials[trials.size - 1].0)
+}
+
+// Four settings, whose heat is limited and whose cost is to be minimized, after a trial of the
+// first.
+fn costly(cost_slope: Int, cutoffs: Cutoffs) -> Explorer {
+  var problem = Problem { ..tens(4, noise: 0, slope: 2), goal: :minimize("cost") }
+  problem.metrics.push(Metric { name: "cost", noise: 0, slope: cost_slope, limit: :unlimited })
+  var explorer = Explorer.with_cutoffs(problem, cutoffs)
+  explorer.observe(0, [70, 50])
+  explorer
+}
+
+test "a margin of 0 drops expansions toward settings that can't be better" {
+  expect costly(cost_slope: 0, Cutoffs {}).next()
+    is :trial(Proposal { setting: 1, purpose: :expand(2), .. })
+  expect finishes_with(costly(cost_slope: 0, Cutoffs { margin: 0 }), 0)
+}
+
+test "a target that was too near the recommendation counts again when that moves away" {
+  var explorer = Explorer.with_cutoffs(
+    Problem {
+      distances: :points([[0], [10], [11], [12]]),
+      known_safe: [0, 1, 2],
+      metrics: [
+        Metric { name: "heat", noise: 0, slope: 10, limit: :at_most(100) },
+        Metric { name: "speed", noise: 50, slope: 1, limit: :unlimited },
+      ],
+      goal: :maximize("speed"),
+    },
+    Cutoffs { margin: 11 },
+  )
+
+  explorer.observe(1, [85, 0])
+  expect finishes_with(explorer, 1)
+
+  explorer.observe(0, [85, 5])
+  expect explorer.next() is :trial(Proposal { setting: 2, purpose: :expand(3), .. })
+}
+
+test "a negative margin is refused, with the reason" {
+  margin = each(-1, i128.min_value())
+  expect heater(Cutoffs { margin, budget: each(0, 1) }) fails :negative_margin(margin)
+  expect "{BadCutoffs.negative_margin(-1)}" == "the margin can't be negative, but is -1"
 }
 
 test "a budget below 1 is refused, with the reason" {
