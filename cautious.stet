@@ -14,8 +14,8 @@ import ./distances
 import ./gain { gain_over, worth_reaching }
 import ./knowledge { Knowledge, find_best, initial_knowledge, is_best }
 import ./meaning {
-  ceiling, floor, gain_of, is_consistent, is_first_voucher, is_in_region, is_observation, may_add,
-  ranks_first, trials_of,
+  ceiling, floor, gain_of, is_consistent, is_first_voucher, is_in_region, is_observation,
+  is_ruled_out, may_add, ranks_first, trials_of,
 }
 import ./metric
 import ./problem
@@ -62,6 +62,24 @@ pub data Recommendation {
   evidence: Evidence,
   // Where the true outcome of the goal's metric lies.
   outcome: Interval,
+}
+
+// What could still be gained, and what stands in the way.
+pub data Outlook {
+  // The largest gain of a setting in the safe region.
+  in_region: Gain,
+  // The largest gain of any setting, unless an observation puts it wholly beyond a limit.
+  anywhere: Gain,
+  observations: Int,
+  // What's left of the budget, if there is one.
+  trials_left: Int?,
+}
+
+// The most by which a setting could beat the recommendation, in the goal's units.
+pub data Gain {
+  amount: i128,
+  // The lowest setting that has this gain, or none if the amount is 0.
+  setting: Int?,
 }
 
 // Why an observation was refused.
@@ -232,6 +250,30 @@ export fn Explorer.recommendation(self) -> Recommendation? {
   Recommendation { setting, evidence, outcome: @settings[setting].outcomes[@goal_metric] }
 }
 
+// What you'd give up by stopping now. It's none while there's no recommendation.
+export fn Explorer.outlook(self) -> Outlook? {
+  claim (result is none) == (@recommendation() is none)
+  claim if result is some(outlook) and @best is some(best) {
+    @is_largest(outlook.in_region, best, :in_region)
+      and @is_largest(outlook.anywhere, best, :anywhere)
+  }
+
+  claim if result is some(outlook) {
+    outlook.observations == @history.size and match @cutoffs.budget {
+      some(budget) => outlook.trials_left is some(left) and left == max(budget - @history.size, 0)
+      none => outlook.trials_left is none
+    }
+  }
+
+  best = try @recommendation()
+  Outlook {
+    in_region: @largest_gain(best, :in_region),
+    anywhere: @largest_gain(best, :anywhere),
+    observations: @history.size,
+    trials_left: @trials_left(),
+  }
+}
+
 // Why a setting is safe, or none if it isn't known to be. After a contradiction, no setting is.
 export fn Explorer.evidence(self, setting: Int) -> Evidence? {
   claim if result is some(evidence) { @supports(evidence, setting) }
@@ -391,6 +433,35 @@ fn Explorer.gain(self, setting: Int, best: Recommendation) -> i128 {
   gain_over(@problem, @goal_metric, @history, @settings, best.setting, setting)
 }
 
+// Which settings a largest gain is taken from.
+type Scope = in_region | anywhere
+
+fn Explorer.largest_gain(self, best: Recommendation, scope: Scope) -> Gain {
+  proved require @justifies(best)
+
+  claim @is_largest(result, best.setting, scope)
+
+  var largest = Gain { amount: 0, setting: none }
+  for setting in 0..@settings.size {
+    if not @includes(scope, setting) { continue }
+    amount = @gain(setting, best)
+    if amount > largest.amount { largest = Gain { amount, setting } }
+  }
+
+  largest
+}
+
+fn Explorer.includes(self, scope: Scope, setting: Int) -> Bool {
+  proved require @stopped_by is none and 0 <= setting < @settings.size
+
+  claim result == @is_in_scope(scope, setting)
+
+  match scope {
+    :in_region => @settings[setting].is_safe()
+    :anywhere => @settings[setting].could_be_safe(@problem)
+  }
+}
+
 // The claims above are written in these terms, and those of meaning.stet.
 
 pub spec fn Explorer.is_known_safe(self, setting: Int) -> Bool {
@@ -505,4 +576,26 @@ pub spec fn Explorer.leads_expansions(self, setting: Int) -> Bool {
 
 pub spec fn Explorer.outranks(self, setting: Int, other: Int) -> Bool {
   ranks_first(setting, @best_score(setting), other, @best_score(other))
+}
+
+spec fn Explorer.is_in_scope(self, scope: Scope, setting: Int) -> Bool {
+  0 <= setting < @settings.size and match scope {
+    :in_region => @is_known_safe(setting)
+    :anywhere => not is_ruled_out(@problem, @history, setting)
+  }
+}
+
+// Whether no setting in the scope has a larger gain, and the one named is the lowest that has it.
+spec fn Explorer.is_largest(self, gain: Gain, best: Int, scope: Scope) -> Bool {
+  names_its_setting = match gain.setting {
+    some(named) => @is_in_scope(scope, named)
+      and gain.amount > 0
+      and gain.amount == gain_of(@problem, @goal_metric, @history, best, named)
+    none => gain.amount == 0
+  }
+
+  names_its_setting and every other in 0..@settings.size {
+    amount = gain_of(@problem, @goal_metric, @history, best, other)
+    if @is_in_scope(scope, other) { ranks_first(gain.setting else 0, gain.amount, other, amount) }
+  }
 }

@@ -56,6 +56,18 @@ pub fn Knowledge.learn(edit self, problem: Problem, setting: Int, history: [Obse
 
 pub fn Knowledge.is_safe(self) -> Bool { @is_declared_safe or @voucher is not none }
 
+// Whether no observation puts a metric wholly beyond its limit. Each end of an interval comes from
+// one observation, so this never rules a setting out by two of them together.
+pub fn Knowledge.could_be_safe(self, problem: Problem) -> Bool {
+  proved require @outcomes.size == problem.metrics.size
+
+  for at, metric in problem.metrics {
+    if not metric.limit.allows_some(@outcomes[at]) { return false }
+  }
+
+  true
+}
+
 // Of the safe settings that have been tried, the one whose worst case is best.
 pub fn find_best(problem: Problem, goal_metric: Size, settings: [Knowledge]) -> Size? {
   proved require covers(problem, settings) and goal_metric < problem.metrics.size

@@ -198,6 +198,13 @@ pub spec fn shows_unsafe(problem: Problem, metric: Int, seen: Observation, setti
     or is_too_low(highest(problem, metric, seen, setting), limit)
 }
 
+// Whether a single observation puts some metric wholly beyond its limit at the setting.
+pub spec fn is_ruled_out(problem: Problem, history: [Observation], setting: Int) -> Bool {
+  any metric in 0..problem.metrics.size {
+    any seen in history { shows_unsafe(problem, metric, seen, setting) }
+  }
+}
+
 // Whether a new observation contradicts neither an earlier one nor a declaration.
 pub spec fn fits(problem: Problem, history: [Observation], later: Observation) -> Bool {
   every metric in 0..problem.metrics.size {

@@ -29,6 +29,29 @@ test "a system that obeys its bounds is never harmed, and ends near its best saf
   }
 }
 
+test "whatever the cutoffs, a system is never harmed, and nothing beats the outlook's gains" {
+  var rng = random.new(each(0..500))
+  world = World.new(edit rng)
+  model = Model { problem: world.problem }
+  (goal, sign) = model.goal()
+  outcomes = world.truth[goal]
+  var explorer = Explorer.with_cutoffs(world.problem, random_cutoffs(edit rng))
+  while explorer.next() is :trial(proposal) {
+    expect world.is_safe(proposal.setting)
+    explorer.observe(proposal.setting, world.measure(edit rng, proposal.setting))
+
+    best = explorer.recommendation() else panic("nothing is recommended")
+    outlook = explorer.outlook() else panic("there's no outlook")
+    for other in model.settings() {
+      lead = sign * (outcomes[other] - outcomes[best.setting])
+      if explorer.evidence(other) is not none { expect lead <= outlook.in_region.amount }
+      if world.is_safe(other) { expect lead <= outlook.anywhere.amount }
+    }
+  }
+
+  expect explorer.next() is :finished(best) and world.is_safe(best.setting)
+}
+
 test "every answer matches the model, with stray trials and readings that break the bounds" {
   has_cutoffs = each(false, true)
   var kinds = Set<Text>()
@@ -71,6 +94,7 @@ fn compare(explorer: Explorer, model: Model) -> Text {
   if contradiction is some(reason) {
     expect explorer.next() == :stopped(reason)
     expect explorer.safe_settings().is_empty() and explorer.recommendation() is none
+    expect explorer.outlook() is none
     for setting in model.settings() { expect explorer.evidence(setting) is none }
     return if reason is :too_steep(_, _, _) { "too steep" } else { "not safe" }
   }
@@ -79,6 +103,7 @@ fn compare(explorer: Explorer, model: Model) -> Text {
   for setting in model.settings() { expect explorer.evidence(setting) == model.evidence(setting) }
   expect explorer.recommendation() == model.recommendation()
   expect explorer.next() == model.next()
+  expect explorer.outlook() == model.outlook()
 
   :trial(proposal) = explorer.next() else return "finished"
   if explorer.recommendation() is none { return "start" }

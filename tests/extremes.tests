@@ -1,6 +1,6 @@
 // The largest and smallest numbers, run through the built code.
 
-import cautious { Explorer, Limit, Metric, Problem }
+import cautious { Cutoffs, Explorer, Limit, Metric, Problem }
 import random { Rng }
 
 const most = Int.max_value()
@@ -20,17 +20,27 @@ test "the largest and smallest numbers overflow nothing" {
     limit: limits[rng.below(4)],
   }
 
-  var explorer = Explorer.new(Problem {
+  problem = Problem {
     distances: :points([[Int.min_value()], [-2], [-1]]),
     known_safe: [rng.below(3)],
     metrics: [metric],
     goal: if rng.chance(0.5) { :maximize("load") } else { :minimize("load") },
     trials_per_setting: pick(edit rng, [1, most]),
-  })
+  }
+
+  var explorer = Explorer.with_cutoffs(
+    problem,
+    each(
+      Cutoffs {},
+      Cutoffs { margin: 0, budget: 1 },
+      Cutoffs { margin: i128.max_value(), budget: most },
+    ),
+  )
 
   for _ in 0..5 {
     explorer.observe(rng.below(3), [pick(edit rng, outcomes)])
     expect (explorer.next() is :stopped(_)) == explorer.safe_settings().is_empty()
+    expect (explorer.outlook() is none) == (explorer.recommendation() is none)
   }
 }
 

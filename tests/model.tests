@@ -2,8 +2,8 @@
 // keeps no summaries, and finds what's possible by trying every number.
 
 import cautious {
-  Contradiction, Cutoffs, Evidence, Interval, Limit, Observation, Problem, Proposal, Purpose,
-  Recommendation, Step,
+  Contradiction, Cutoffs, Evidence, Gain, Interval, Limit, Observation, Outlook, Problem, Proposal,
+  Purpose, Recommendation, Step,
 }
 
 pub data Model { problem: Problem, cutoffs: Cutoffs = Cutoffs {}, history: List<Observation> = [] }
@@ -142,7 +142,7 @@ fn Model.safe_scores(self, setting: Int) -> List<Int> {
 }
 
 // The most by which a setting beats the best, in any pair of safe outcomes that the slope allows.
-pub fn Model.gain(self, setting: Int, best: Int) -> Int {
+fn Model.gain(self, setting: Int, best: Int) -> Int {
   change = @change(@goal().0, setting, best)
   rivals = @safe_scores(best)
   leads = @safe_scores(setting).flat_map(score => rivals.map(rival => score - rival))
@@ -202,4 +202,25 @@ pub fn Model.next(self) -> Step {
   expansions = @available().filter(other => @target(other, best.setting) is not none)
   setting = @most_promising(expansions) else return :finished(best)
   @trial(setting, :expand(@target(setting, best.setting) else panic("no target")))
+}
+
+fn Model.is_ruled_out(self, setting: Int) -> Bool {
+  @history.any(seen => @metrics().any(metric => @condemns(seen, setting, metric)))
+}
+
+fn Model.largest_gain(self, choices: [Int], best: Int) -> Gain {
+  gaining = choices.filter(setting => @gain(setting, best) > 0)
+  setting = gaining.min_by(other => (-@gain(other, best), other))
+    else return Gain { amount: 0, setting: none }
+  Gain { amount: @gain(setting, best), setting }
+}
+
+pub fn Model.outlook(self) -> Outlook? {
+  best = try @recommendation()
+  Outlook {
+    in_region: @largest_gain(@safe(), best.setting),
+    anywhere: @largest_gain(@settings().filter(other => not @is_ruled_out(other)), best.setting),
+    observations: @history.size,
+    trials_left: @cutoffs.budget.map(budget => max(budget - @history.size, 0)),
+  }
 }

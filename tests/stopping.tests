@@ -1,6 +1,6 @@
-// Worked examples of finishing early.
+// Worked examples of finishing early, and of the outlook.
 
-import cautious { BadCutoffs, Cutoffs, Explorer, Metric, Problem, Proposal, Purpose }
+import cautious { BadCutoffs, Cutoffs, Explorer, Gain, Metric, Outlook, Problem, Proposal, Purpose }
 
 // Settings that are 10 apart, of which the first is declared safe. The goal is to maximize heat.
 fn tens(count: Size, noise: Int, slope: Int) -> Problem {
@@ -34,17 +34,44 @@ fn finishes_with(explorer: Explorer, setting: Int) -> Bool {
   explorer.next() is :finished(best) and best.setting == setting
 }
 
+fn outlook_of(explorer: Explorer) -> Outlook { explorer.outlook() else panic("there's no outlook") }
+
+// The largest gains, in the region and anywhere.
+fn gains(explorer: Explorer) -> (Gain, Gain) {
+  outlook = outlook_of(explorer)
+  (outlook.in_region, outlook.anywhere)
+}
+
+fn gain(amount: i128, at: Int) -> Gain { Gain { amount, setting: at } }
+
+const no_gain = Gain { amount: 0, setting: none }
+
+test "the outlook follows an exploration that has no cutoffs" {
+  var explorer = Explorer.new(tens(6, noise: 1, slope: 3))
+  expect explorer.outlook() is none
+
+  explorer.observe(0, heat_at(0))
+  expect gains(explorer) == (gain(60, at: 2), gain(81, at: 3))
+  explorer.observe(2, heat_at(2))
+  expect gains(explorer) == (gain(30, at: 3), gain(41, at: 4))
+  explorer.observe(3, heat_at(3))
+  expect gains(explorer) == (no_gain, gain(21, at: 4))
+  expect outlook_of(explorer) is Outlook { observations: 3, trials_left: none, .. }
+}
+
 test "it's finished once the budget is used up, but still takes observations" {
   var explorer = heater(Cutoffs { budget: 2 })
   expect explore(edit explorer) == [(0, :improve), (2, :improve)]
   expect finishes_with(explorer, 2)
+  expect outlook_of(explorer).trials_left == 0
 
   var stopped = copy explorer
   stopped.observe(3, [200])
-  expect stopped.next() is :stopped(_)
+  expect stopped.next() is :stopped(_) and stopped.outlook() is none
 
   explorer.observe(3, [80])
   expect finishes_with(explorer, 3)
+  expect outlook_of(explorer).observations == 3 and outlook_of(explorer).trials_left == 0
 }
 
 test "a budget that's just enough changes no trial" {
@@ -55,8 +82,10 @@ test "a budget that's just enough changes no trial" {
 test "the first declared setting is proposed, even with the budget used up" {
   var explorer = heater(Cutoffs { budget: 1 })
   explorer.observe(5, [120])
+  expect explorer.outlook() is none
   expect explore(edit explorer) == [(0, :improve)]
   expect finishes_with(explorer, 0)
+  expect outlook_of(explorer).observations == 2 and outlook_of(explorer).trials_left == 0
 }
 
 test "an observation that's refused uses none of the budget" {
@@ -85,6 +114,26 @@ fn costly(cost_slope: Int, cutoffs: Cutoffs) -> Explorer {
   var explorer = Explorer.with_cutoffs(problem, cutoffs)
   explorer.observe(0, [70, 50])
   explorer
+}
+
+test "a setting that's ruled out has no part in the outlook" {
+  var explorer = costly(cost_slope: 1, Cutoffs {})
+  expect gains(explorer) == (gain(10, at: 1), gain(30, at: 3))
+  explorer.observe(3, [125, 20])
+  expect gains(explorer) == (gain(10, at: 1), gain(10, at: 1))
+}
+
+test "gains are exact past 64 bits" {
+  huge = 1 << 62
+  var explorer = Explorer.new(Problem {
+    distances: :points([[0], [huge]]),
+    known_safe: [0],
+    metrics: [Metric { name: "speed", noise: 0, slope: huge, limit: :unlimited }],
+    goal: :maximize("speed"),
+  })
+
+  explorer.observe(0, [0])
+  expect gains(explorer) == (gain(i128(huge) * huge, at: 1), gain(i128(huge) * huge, at: 1))
 }
 
 test "a margin of 0 drops expansions toward settings that can't be better" {
