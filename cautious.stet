@@ -9,7 +9,7 @@ must terminate
 must be proved
 
 import ./contradiction
-import ./cutoffs
+import ./cutoffs { Rules }
 import ./distances
 import ./gain { gain_over, worth_reaching }
 import ./knowledge { Knowledge, find_best, initial_knowledge, is_best }
@@ -19,7 +19,7 @@ import ./meaning {
 }
 import ./metric
 import ./problem
-import ./targets { Targets, may_reach, outside_region }
+import ./targets { Targets, is_target, may_reach, outside_region }
 
 pub type Problem = problem.Problem
 pub type Goal = problem.Goal
@@ -73,7 +73,20 @@ pub data Outlook {
   observations: Int,
   // What's left of the budget, if there is one.
   trials_left: Int?,
+  state: State,
 }
+
+// The first of these that applies. Each proposal is safe to try, even after the finish.
+pub type State =
+  // This trial is proposed.
+  | exploring(Proposal)
+  // It would be, with no budget.
+  | out_of_budget(Proposal)
+  // It would be, with no budget and no margin.
+  | good_enough(Proposal)
+  // It would be, with neither, and with no cap on trials per setting.
+  | needs_retry(Proposal)
+  | nothing_left
 
 // The most by which a setting could beat the recommendation, in the goal's units.
 pub data Gain {
@@ -229,8 +242,7 @@ export fn Explorer.next(self) -> Step {
 
   if @stopped_by is some(reason) { return :stopped(reason) }
   best = @recommendation() else return :trial(@propose(@problem.known_safe[0], :improve))
-  if @improvement(best) is some(proposal) { return :trial(proposal) }
-  if @expansion() is some(proposal) { return :trial(proposal) }
+  if @proposal(best, :as_stated) is some(proposal) { return :trial(proposal) }
   :finished(best)
 }
 
@@ -258,6 +270,10 @@ export fn Explorer.outlook(self) -> Outlook? {
       and @is_largest(outlook.anywhere, best, :anywhere)
   }
 
+  claim if result is some(outlook) and @recommendation() is some(best) {
+    @is_in_state(outlook.state, best)
+  }
+
   claim if result is some(outlook) {
     outlook.observations == @history.size and match @cutoffs.budget {
       some(budget) => outlook.trials_left is some(left) and left == max(budget - @history.size, 0)
@@ -271,6 +287,7 @@ export fn Explorer.outlook(self) -> Outlook? {
     anywhere: @largest_gain(best, :anywhere),
     observations: @history.size,
     trials_left: @trials_left(),
+    state: @state(best),
   }
 }
 
@@ -314,41 +331,65 @@ export fn Explorer.contradiction(self) -> Contradiction? {
 // to a new explorer.
 export fn Explorer.observations(self) -> List<Observation> { @history }
 
-fn Explorer.improvement(self, best: Recommendation) -> Proposal? {
-  proved require @justifies(best)
+fn Explorer.state(self, best: Recommendation) -> State {
+  proved require @recommends(best)
+
+  claim @is_in_state(result, best)
+
+  if @proposal(best, :as_stated) is some(proposal) { return :exploring(proposal) }
+  if @proposal(best, :no_budget) is some(proposal) { return :out_of_budget(proposal) }
+  if @proposal(best, :no_cutoffs) is some(proposal) { return :good_enough(proposal) }
+  if @proposal(best, :no_cap_either) is some(proposal) { return :needs_retry(proposal) }
+  :nothing_left
+}
+
+// The next trial under these rules.
+fn Explorer.proposal(self, best: Recommendation, rules: Rules) -> Proposal? {
+  proved require @recommends(best)
 
   claim match result {
-    some(proposal) => @permits(proposal)
-      and proposal.purpose is :improve
-      and @may_beat(proposal.setting, best.setting)
-      and @leads_improvements(proposal.setting, best.setting)
-    none => @has_no_improvement(best.setting)
+    some(proposal) => @is_next(proposal, best, rules)
+    none => @has_no_trial(best.setting, rules)
   }
 
-  setting = try @most_promising(@improvements(best))
+  @improvement(best, rules) else @expansion(rules)
+}
+
+fn Explorer.improvement(self, best: Recommendation, rules: Rules) -> Proposal? {
+  proved require @recommends(best)
+
+  claim match result {
+    some(proposal) => @permits_under(proposal, rules)
+      and proposal.purpose is :improve
+      and @may_beat_under(proposal.setting, best.setting, rules)
+      and @leads_improvements_under(proposal.setting, best.setting, rules)
+    none => @has_no_improvement_under(best.setting, rules)
+  }
+
+  setting = try @most_promising(@improvements(best, rules))
   @propose(setting, :improve)
 }
 
-fn Explorer.expansion(self) -> Proposal? {
+fn Explorer.expansion(self, rules: Rules) -> Proposal? {
   proved require @stopped_by is none and @best is not none
 
   claim match result {
-    some(proposal) => @permits(proposal)
+    some(proposal) => @permits_under(proposal, rules)
       and proposal.purpose is :expand(_)
-      and @is_useful(proposal, none)
-      and @leads_expansions(proposal.setting)
-    none => @has_no_expansion()
+      and @is_useful_under(proposal, none, rules)
+      and @leads_expansions_under(proposal.setting, rules)
+    none => @has_no_expansion_under(rules)
   }
 
+  searched = if rules.has_margin and @margin_targets is some(kept) { kept } else { @targets }
   prove every from in 0..@settings.size {
     every to in 0..@settings.size {
-      (@targets.wanted[to] and may_reach(@problem, @settings, from, to))
-        == may_add(@problem, @history, from, to)
+      is_target(@problem, @settings, searched.wanted, from, to) == @may_aim_at(from, to, rules)
     }
   }
 
-  firsts = if @margin_targets is some(kept) { kept.firsts } else { @targets.firsts }
-  setting = try @most_promising(@available().filter(other => firsts[other] < @settings.size))
+  firsts = searched.firsts
+  setting = try @most_promising(@available(rules).filter(other => firsts[other] < @settings.size))
   @propose(setting, :expand(firsts[setting]))
 }
 
@@ -382,12 +423,13 @@ fn Explorer.most_promising(self, candidates: [Int]) -> Int? {
 }
 
 // The safe settings that have trials left.
-fn Explorer.available(self) -> List<Int> {
+fn Explorer.available(self, rules: Rules) -> List<Int> {
   proved require @best is not none
 
-  claim every other: Int { result.has(other) == @may_try(other) }
+  claim every other: Int { result.has(other) == @may_try_under(other, rules) }
 
-  if @trials_left() == 0 { return [] }
+  if rules.has_budget and @trials_left() == 0 { return [] }
+  if not rules.has_cap { return @safe_settings() }
   @safe_settings().filter(setting => @settings[setting].trials < @problem.trials_per_setting)
 }
 
@@ -397,21 +439,24 @@ fn Explorer.trials_left(self) -> Int? {
 }
 
 // Those of them that could be better than the recommendation, by more than any margin.
-fn Explorer.improvements(self, best: Recommendation) -> List<Int> {
-  proved require @justifies(best)
+fn Explorer.improvements(self, best: Recommendation, rules: Rules) -> List<Int> {
+  proved require @recommends(best)
 
   claim every other: Int {
-    result.has(other) == (@may_try(other) and @may_beat(other, best.setting))
+    result.has(other)
+      == (@may_try_under(other, rules) and @may_beat_under(other, best.setting, rules))
   }
 
-  available = @available()
+  available = @available(rules)
+  margin = if rules.has_margin { @cutoffs.margin else 0 } else { 0 }
   var found = List<Int>()
   for at, setting in available {
     invariant every other: Int {
-      found.has(other) == (available[..at].has(other) and @may_beat(other, best.setting))
+      found.has(other)
+        == (available[..at].has(other) and @may_beat_under(other, best.setting, rules))
     }
 
-    if @gain(setting, best) > (@cutoffs.margin else 0) { found.push(setting) }
+    if @gain(setting, best) > margin { found.push(setting) }
   }
 
   found
@@ -487,6 +532,10 @@ pub spec fn Explorer.justifies(self, chosen: Recommendation) -> Bool {
     and chosen.outcome.high == ceiling(@problem, @goal_metric, @history, chosen.setting)
 }
 
+spec fn Explorer.recommends(self, chosen: Recommendation) -> Bool {
+  @justifies(chosen) and @best == chosen.setting
+}
+
 // A score is an outcome of the goal's metric, signed so that more is better.
 pub spec fn Explorer.worst_score(self, setting: Int) -> Int {
   match @problem.goal {
@@ -502,10 +551,10 @@ pub spec fn Explorer.best_score(self, setting: Int) -> Int {
   }
 }
 
-pub spec fn Explorer.may_try(self, setting: Int) -> Bool {
+spec fn Explorer.may_try_under(self, setting: Int, rules: Rules) -> Bool {
   @is_known_safe(setting)
-    and trials_of(@history, setting) < @problem.trials_per_setting
-    and not @is_out_of_budget()
+    and not (rules.has_cap and trials_of(@history, setting) >= @problem.trials_per_setting)
+    and not (rules.has_budget and @is_out_of_budget())
 }
 
 // A budget can't finish the exploration until there's something to recommend.
@@ -513,69 +562,124 @@ pub spec fn Explorer.is_out_of_budget(self) -> Bool {
   @best is not none and @cutoffs.budget is some(budget) and @history.size >= budget
 }
 
-pub spec fn Explorer.may_beat(self, setting: Int, rival: Int) -> Bool {
-  gain_of(@problem, @goal_metric, @history, rival, setting) > (@cutoffs.margin else 0)
+spec fn Explorer.may_beat_under(self, setting: Int, rival: Int, rules: Rules) -> Bool {
+  gain = gain_of(@problem, @goal_metric, @history, rival, setting)
+  if rules.has_margin and @cutoffs.margin is some(margin) { gain > margin } else { gain > 0 }
 }
 
 // Whether a trial of the setting could add the target, whose gain is more than any margin.
-pub spec fn Explorer.may_aim_at(self, setting: Int, target: Int) -> Bool {
+spec fn Explorer.may_aim_at(self, setting: Int, target: Int, rules: Rules) -> Bool {
   may_add(@problem, @history, setting, target)
-    and (@cutoffs.margin is none or (@best is some(best) and @may_beat(target, best)))
+    and if rules.has_margin and @cutoffs.margin is not none {
+      @best is some(best) and @may_beat_under(target, best, rules)
+    }
 }
 
 // Whether a trial may serve its purpose, and its target is the lowest that it may add.
-pub spec fn Explorer.is_useful(self, proposal: Proposal, best: Recommendation?) -> Bool {
+spec fn Explorer.is_useful_under(
+  self,
+  proposal: Proposal,
+  best: Recommendation?,
+  rules: Rules,
+) -> Bool {
   match proposal.purpose {
-    :improve => if best is some(rival) { @may_beat(proposal.setting, rival.setting) } else { true }
+    :improve => if best is some(rival) {
+      @may_beat_under(proposal.setting, rival.setting, rules)
+    } else {
+      true
+    }
     :expand(target) => 0 <= target < @settings.size
-      and @may_aim_at(proposal.setting, target)
-      and every lower in 0..target { not @may_aim_at(proposal.setting, lower) }
+      and @may_aim_at(proposal.setting, target, rules)
+      and every lower in 0..target { not @may_aim_at(proposal.setting, lower, rules) }
   }
 }
 
-pub spec fn Explorer.permits(self, proposal: Proposal) -> Bool {
-  @supports(proposal.evidence, proposal.setting) and @may_try(proposal.setting)
+spec fn Explorer.permits_under(self, proposal: Proposal, rules: Rules) -> Bool {
+  @supports(proposal.evidence, proposal.setting) and @may_try_under(proposal.setting, rules)
 }
 
-pub spec fn Explorer.has_no_improvement(self, best: Int) -> Bool {
-  every setting in 0..@settings.size { not (@may_try(setting) and @may_beat(setting, best)) }
-}
-
-pub spec fn Explorer.has_no_expansion(self) -> Bool {
+spec fn Explorer.has_no_improvement_under(self, best: Int, rules: Rules) -> Bool {
   every setting in 0..@settings.size {
-    if @may_try(setting) {
-      every target in 0..@settings.size { not @may_aim_at(setting, target) }
+    not (@may_try_under(setting, rules) and @may_beat_under(setting, best, rules))
+  }
+}
+
+spec fn Explorer.has_no_expansion_under(self, rules: Rules) -> Bool {
+  every setting in 0..@settings.size {
+    if @may_try_under(setting, rules) {
+      every target in 0..@settings.size { not @may_aim_at(setting, target, rules) }
     }
   }
 }
 
 // Whether no other trial should be proposed before this one.
-pub spec fn Explorer.goes_first(self, proposal: Proposal, best: Recommendation?) -> Bool {
+spec fn Explorer.goes_first_under(
+  self,
+  proposal: Proposal,
+  best: Recommendation?,
+  rules: Rules,
+) -> Bool {
   rival = best
     else return proposal.purpose is :improve and @problem.known_safe.first() == proposal.setting
 
   match proposal.purpose {
-    :improve => @leads_improvements(proposal.setting, rival.setting)
-    :expand(_) => @has_no_improvement(rival.setting) and @leads_expansions(proposal.setting)
+    :improve => @leads_improvements_under(proposal.setting, rival.setting, rules)
+    :expand(_) => @has_no_improvement_under(rival.setting, rules)
+      and @leads_expansions_under(proposal.setting, rules)
   }
 }
 
-pub spec fn Explorer.leads_improvements(self, setting: Int, best: Int) -> Bool {
+spec fn Explorer.leads_improvements_under(self, setting: Int, best: Int, rules: Rules) -> Bool {
   every other in 0..@settings.size {
-    if @may_try(other) and @may_beat(other, best) { @outranks(setting, other) }
+    if @may_try_under(other, rules) and @may_beat_under(other, best, rules) {
+      @outranks(setting, other)
+    }
   }
 }
 
-pub spec fn Explorer.leads_expansions(self, setting: Int) -> Bool {
+spec fn Explorer.leads_expansions_under(self, setting: Int, rules: Rules) -> Bool {
   every other in 0..@settings.size {
     every target in 0..@settings.size {
-      if @may_try(other) and @may_aim_at(other, target) { @outranks(setting, other) }
+      if @may_try_under(other, rules) and @may_aim_at(other, target, rules) {
+        @outranks(setting, other)
+      }
     }
   }
 }
 
 pub spec fn Explorer.outranks(self, setting: Int, other: Int) -> Bool {
   ranks_first(setting, @best_score(setting), other, @best_score(other))
+}
+
+// Whether this is the trial to propose under these rules.
+spec fn Explorer.is_next(self, proposal: Proposal, best: Recommendation, rules: Rules) -> Bool {
+  @permits_under(proposal, rules)
+    and @is_useful_under(proposal, best, rules)
+    and @goes_first_under(proposal, best, rules)
+}
+
+spec fn Explorer.has_no_trial(self, best: Int, rules: Rules) -> Bool {
+  @has_no_improvement_under(best, rules) and @has_no_expansion_under(rules)
+}
+
+// Whether this state applies, and none that comes before it does.
+spec fn Explorer.is_in_state(self, state: State, best: Recommendation) -> Bool {
+  is_finished = @has_no_trial(best.setting, :as_stated)
+  match state {
+    :exploring(proposal) => @is_next(proposal, best, :as_stated)
+    :out_of_budget(proposal) => is_finished and @is_next(proposal, best, :no_budget)
+    :good_enough(proposal) => is_finished
+      and @has_no_trial(best.setting, :no_budget)
+      and @is_next(proposal, best, :no_cutoffs)
+    :needs_retry(proposal) => is_finished
+      and @has_no_trial(best.setting, :no_budget)
+      and @has_no_trial(best.setting, :no_cutoffs)
+      and @is_next(proposal, best, :no_cap_either)
+    :nothing_left => is_finished
+      and @has_no_trial(best.setting, :no_budget)
+      and @has_no_trial(best.setting, :no_cutoffs)
+      and @has_no_trial(best.setting, :no_cap_either)
+  }
 }
 
 spec fn Explorer.is_in_scope(self, scope: Scope, setting: Int) -> Bool {
@@ -598,4 +702,38 @@ spec fn Explorer.is_largest(self, gain: Gain, best: Int, scope: Scope) -> Bool {
     amount = gain_of(@problem, @goal_metric, @history, best, other)
     if @is_in_scope(scope, other) { ranks_first(gain.setting else 0, gain.amount, other, amount) }
   }
+}
+
+// The terms above, under the rules as they were stated. Importers write their own proofs in these.
+
+pub spec fn Explorer.may_try(self, setting: Int) -> Bool { @may_try_under(setting, :as_stated) }
+
+pub spec fn Explorer.may_beat(self, setting: Int, rival: Int) -> Bool {
+  @may_beat_under(setting, rival, :as_stated)
+}
+
+pub spec fn Explorer.is_useful(self, proposal: Proposal, best: Recommendation?) -> Bool {
+  @is_useful_under(proposal, best, :as_stated)
+}
+
+pub spec fn Explorer.permits(self, proposal: Proposal) -> Bool {
+  @permits_under(proposal, :as_stated)
+}
+
+pub spec fn Explorer.has_no_improvement(self, best: Int) -> Bool {
+  @has_no_improvement_under(best, :as_stated)
+}
+
+pub spec fn Explorer.has_no_expansion(self) -> Bool { @has_no_expansion_under(:as_stated) }
+
+pub spec fn Explorer.goes_first(self, proposal: Proposal, best: Recommendation?) -> Bool {
+  @goes_first_under(proposal, best, :as_stated)
+}
+
+pub spec fn Explorer.leads_improvements(self, setting: Int, best: Int) -> Bool {
+  @leads_improvements_under(setting, best, :as_stated)
+}
+
+pub spec fn Explorer.leads_expansions(self, setting: Int) -> Bool {
+  @leads_expansions_under(setting, :as_stated)
 }

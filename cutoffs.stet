@@ -11,6 +11,15 @@ pub data Cutoffs {
   budget: Int? = none,
 }
 
+// What holds a trial back. An outlook lifts one more of these at a time, to see which is in the
+// way.
+pub table Rules | has_budget: Bool | has_margin: Bool | has_cap: Bool {
+  as_stated     | true             | true             | true
+  no_budget     | false            | true             | true
+  no_cutoffs    | false            | false            | true
+  no_cap_either | false            | false            | false
+}
+
 // Why some cutoffs were refused.
 pub type BadCutoffs = negative_margin(margin: i128) | budget_below_one(budget: Int)
 

@@ -47,6 +47,10 @@ test "whatever the cutoffs, a system is never harmed, and nothing beats the outl
       if explorer.evidence(other) is not none { expect lead <= outlook.in_region.amount }
       if world.is_safe(other) { expect lead <= outlook.anywhere.amount }
     }
+
+    if outlook.state is :out_of_budget(offer) | :good_enough(offer) | :needs_retry(offer) {
+      expect world.is_safe(offer.setting)
+    }
   }
 
   expect explorer.next() is :finished(best) and world.is_safe(best.setting)
@@ -75,8 +79,12 @@ test "every answer matches the model, with stray trials and readings that break 
     }
   }
 
-  expect kinds.keys().sorted()
-    == ["expand", "finished", "improve", "not safe", "start", "too steep"]
+  var expected = Set<Text>()
+  expected.extend([
+    "expand", "improve", "needs a retry", "not safe", "nothing left", "start", "too steep",
+  ])
+  if has_cutoffs { expected.extend(["good enough", "out of budget"]) }
+  expect kinds == expected
 }
 
 fn random_cutoffs(edit rng: Rng) -> Cutoffs {
@@ -105,7 +113,13 @@ fn compare(explorer: Explorer, model: Model) -> Text {
   expect explorer.next() == model.next()
   expect explorer.outlook() == model.outlook()
 
-  :trial(proposal) = explorer.next() else return "finished"
-  if explorer.recommendation() is none { return "start" }
-  if proposal.purpose is :improve { "improve" } else { "expand" }
+  outlook = explorer.outlook() else return "start"
+  expect (explorer.next() is :finished(_)) == (outlook.state is not :exploring(_))
+  match outlook.state {
+    :exploring(proposal) => if proposal.purpose is :improve { "improve" } else { "expand" }
+    :out_of_budget(_) => "out of budget"
+    :good_enough(_) => "good enough"
+    :needs_retry(_) => "needs a retry"
+    :nothing_left => "nothing left"
+  }
 }

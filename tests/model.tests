@@ -3,7 +3,7 @@
 
 import cautious {
   Contradiction, Cutoffs, Evidence, Gain, Interval, Limit, Observation, Outlook, Problem, Proposal,
-  Purpose, Recommendation, Step,
+  Purpose, Recommendation, State, Step,
 }
 
 pub data Model { problem: Problem, cutoffs: Cutoffs = Cutoffs {}, history: List<Observation> = [] }
@@ -215,6 +215,19 @@ fn Model.largest_gain(self, choices: [Int], best: Int) -> Gain {
   Gain { amount: @gain(setting, best), setting }
 }
 
+// Asks a model that has one less thing in its way each time.
+fn Model.state(self) -> State {
+  var freer = copy self
+  if freer.next() is :trial(proposal) { return :exploring(proposal) }
+  freer.cutoffs.budget = none
+  if freer.next() is :trial(proposal) { return :out_of_budget(proposal) }
+  freer.cutoffs.margin = none
+  if freer.next() is :trial(proposal) { return :good_enough(proposal) }
+  freer.problem.trials_per_setting = Int.max_value()
+  if freer.next() is :trial(proposal) { return :needs_retry(proposal) }
+  :nothing_left
+}
+
 pub fn Model.outlook(self) -> Outlook? {
   best = try @recommendation()
   Outlook {
@@ -222,5 +235,6 @@ pub fn Model.outlook(self) -> Outlook? {
     anywhere: @largest_gain(@settings().filter(other => not @is_ruled_out(other)), best.setting),
     observations: @history.size,
     trials_left: @cutoffs.budget.map(budget => max(budget - @history.size, 0)),
+    state: @state(),
   }
 }

@@ -1,6 +1,9 @@
 // Worked examples of finishing early, and of the outlook.
 
-import cautious { BadCutoffs, Cutoffs, Explorer, Gain, Metric, Outlook, Problem, Proposal, Purpose }
+import cautious {
+  BadCutoffs, Cutoffs, Explorer, Gain, Metric, Observation, Outlook, Problem, Proposal, Purpose,
+  State,
+}
 
 // Settings that are 10 apart, of which the first is declared safe. The goal is to maximize heat.
 fn tens(count: Size, noise: Int, slope: Int) -> Problem {
@@ -44,6 +47,14 @@ fn gains(explorer: Explorer) -> (Gain, Gain) {
 
 fn gain(amount: i128, at: Int) -> Gain { Gain { amount, setting: at } }
 
+fn state(explorer: Explorer) -> State { outlook_of(explorer).state }
+
+// A trial of the heater that could be an improvement.
+fn improvement(setting: Int, voucher: Int) -> Proposal {
+  seen = Observation { setting: voucher, readings: heat_at(voucher) }
+  Proposal { setting, purpose: :improve, evidence: :vouched_by(seen) }
+}
+
 const no_gain = Gain { amount: 0, setting: none }
 
 test "the outlook follows an exploration that has no cutoffs" {
@@ -52,11 +63,13 @@ test "the outlook follows an exploration that has no cutoffs" {
 
   explorer.observe(0, heat_at(0))
   expect gains(explorer) == (gain(60, at: 2), gain(81, at: 3))
+  expect state(explorer) == :exploring(improvement(2, voucher: 0))
   explorer.observe(2, heat_at(2))
   expect gains(explorer) == (gain(30, at: 3), gain(41, at: 4))
   explorer.observe(3, heat_at(3))
   expect gains(explorer) == (no_gain, gain(21, at: 4))
-  expect outlook_of(explorer) is Outlook { observations: 3, trials_left: none, .. }
+  expect outlook_of(explorer)
+    is Outlook { observations: 3, trials_left: none, state: :nothing_left, .. }
 }
 
 test "it's finished once the budget is used up, but still takes observations" {
@@ -64,6 +77,7 @@ test "it's finished once the budget is used up, but still takes observations" {
   expect explore(edit explorer) == [(0, :improve), (2, :improve)]
   expect finishes_with(explorer, 2)
   expect outlook_of(explorer).trials_left == 0
+  expect state(explorer) == :out_of_budget(improvement(3, voucher: 2))
 
   var stopped = copy explorer
   stopped.observe(3, [200])
@@ -72,11 +86,13 @@ test "it's finished once the budget is used up, but still takes observations" {
   explorer.observe(3, [80])
   expect finishes_with(explorer, 3)
   expect outlook_of(explorer).observations == 3 and outlook_of(explorer).trials_left == 0
+  expect state(explorer) == :nothing_left
 }
 
-test "a budget that's just enough changes no trial" {
-  var explorer = heater(Cutoffs { budget: 3 })
+test "a budget that's just enough changes no trial, and nor does having none" {
+  var explorer = heater(Cutoffs { budget: each(3, none) })
   expect explore(edit explorer) == [(0, :improve), (2, :improve), (3, :improve)]
+  expect state(explorer) == :nothing_left
 }
 
 test "the first declared setting is proposed, even with the budget used up" {
@@ -86,6 +102,7 @@ test "the first declared setting is proposed, even with the budget used up" {
   expect explore(edit explorer) == [(0, :improve)]
   expect finishes_with(explorer, 0)
   expect outlook_of(explorer).observations == 2 and outlook_of(explorer).trials_left == 0
+  expect state(explorer) == :out_of_budget(improvement(2, voucher: 0))
 }
 
 test "an observation that's refused uses none of the budget" {
@@ -104,6 +121,25 @@ test "a trial is proposed only for a gain that's more than the margin" {
   var explorer = heater(Cutoffs { margin: i128(margin) })
   expect explore(edit explorer) == trials
   expect finishes_with(explorer, trials[trials.size - 1].0)
+}
+
+test "the outlook says what a margin gave up" {
+  var explorer = heater(Cutoffs { margin: 41, budget: each(none, 2) })
+  _ = explore(edit explorer)
+  expect gains(explorer) == (gain(30, at: 3), gain(41, at: 4))
+  expect state(explorer) == :good_enough(improvement(3, voucher: 2))
+}
+
+test "the outlook says when an unlucky reading finished it" {
+  var explorer = Explorer.new(tens(2, noise: 5, slope: 1))
+  explorer.observe(0, [88])
+  expect finishes_with(explorer, 0)
+  expect gains(explorer) == (no_gain, gain(10, at: 1))
+  expect state(explorer)
+    == :needs_retry(Proposal { setting: 0, purpose: :expand(1), evidence: :declared })
+
+  explorer.observe(0, [84])
+  expect state(explorer) is :exploring(Proposal { setting: 1, purpose: :improve, .. })
 }
 
 // Four settings, whose heat is limited and whose cost is to be minimized, after a trial of the
@@ -137,9 +173,13 @@ test "gains are exact past 64 bits" {
 }
 
 test "a margin of 0 drops expansions toward settings that can't be better" {
-  expect costly(cost_slope: 0, Cutoffs {}).next()
-    is :trial(Proposal { setting: 1, purpose: :expand(2), .. })
-  expect finishes_with(costly(cost_slope: 0, Cutoffs { margin: 0 }), 0)
+  :trial(expansion) = costly(cost_slope: 0, Cutoffs {}).next() else panic("nothing was proposed")
+  expect expansion.setting == 1 and expansion.purpose == :expand(2)
+
+  explorer = costly(cost_slope: 0, Cutoffs { margin: 0 })
+  expect finishes_with(explorer, 0)
+  expect gains(explorer) == (no_gain, no_gain)
+  expect state(explorer) == :good_enough(expansion)
 }
 
 test "a target that was too near the recommendation counts again when that moves away" {
