@@ -19,7 +19,9 @@ import ./meaning {
 }
 import ./metric
 import ./problem
-import ./targets { Targets, is_target, may_reach, outside_region }
+import ./targets {
+  Shortlist, advance_targets, is_next_target, is_target, may_reach, next_wanted, unwanted_runs,
+}
 
 pub type Problem = problem.Problem
 pub type Goal = problem.Goal
@@ -120,11 +122,11 @@ pub type Explorer {
   settings: List<Knowledge>,
   // The setting to recommend, unless the exploration has been stopped.
   best: Size? = none,
-  // These want every setting that's outside the region.
-  targets: Targets,
-  // These want only those whose gain is more than the margin. They're kept once there's both a
-  // margin and a best setting.
-  margin_targets: Targets? = none,
+  // For each safe setting, the first one outside the region that a trial of it could vouch for, or
+  // the number of settings if there's none.
+  targets: List<Size>,
+  // This is kept once there's both a margin and a best setting.
+  shortlist: Shortlist? = none,
   // The first one that was found. After it, nothing is vouched for, proposed or recommended.
   stopped_by: Contradiction? = none,
 }
@@ -135,19 +137,22 @@ pub type Explorer {
   claim every setting, known in @settings { known.has_evidence_of(@problem, setting, @history) }
   claim every setting, known in @settings { known.has_results_of(@problem, setting, @history) }
   claim is_best(@problem, @goal_metric, @settings, @best)
-  claim @targets.are_right(@problem, @settings)
-  claim every setting, known in @settings { @targets.wanted[setting] == not known.is_safe() }
-  claim (@margin_targets is not none) == (@cutoffs.margin is not none and @best is not none)
-  claim if @margin_targets is some(kept) { kept.are_right(@problem, @settings) }
-  claim if @margin_targets is some(kept)
-      and @cutoffs.margin is some(margin)
-      and @best is some(best) {
-        every setting, known in @settings {
-          kept.wanted[setting]
-            == (not known.is_safe()
-              and gain_of(@problem, @goal_metric, @history, best, setting) > margin)
-        }
-      }
+  claim @targets.size == @settings.size and every setting, known in @settings {
+    if known.is_safe() {
+      is_next_target(@problem, @settings, setting, 0, @targets[setting])
+    } else {
+      @targets[setting] == 0
+    }
+  }
+  claim (@shortlist is not none) == (@cutoffs.margin is not none and @best is not none)
+  claim if @shortlist is some(kept) { kept.is_right(@problem, @settings) }
+  claim if @shortlist is some(kept) and @cutoffs.margin is some(margin) and @best is some(best) {
+    every setting, known in @settings {
+      kept.wanted[setting]
+        == (not known.is_safe()
+          and gain_of(@problem, @goal_metric, @history, best, setting) > margin)
+    }
+  }
   claim (@stopped_by is none) == is_consistent(@problem, @history)
   claim if @stopped_by is some(reason) { reason.is_real(@problem, @history) }
   claim if @stopped_by is some(reason) { reason.is_first(@problem, @history) }
@@ -162,7 +167,8 @@ export fn Explorer.new(take problem: Problem) -> Explorer fails BadProblem {
   problem.validate()
   goal_metric = problem.goal_metric()
   settings = initial_knowledge(problem)
-  targets = Targets.new(problem, settings, outside_region(settings))
+  var targets = List.filled(settings.size, Size(0))
+  advance_targets(edit targets, problem, settings)
   Explorer { problem, goal_metric, settings, targets }
 }
 
@@ -217,15 +223,29 @@ export fn Explorer.observe(edit self, setting: Int, readings: [Int]) fails BadOb
     }
   }
 
-  @targets.update(@problem, @settings, outside_region(@settings))
+  advance_targets(edit @targets, @problem, @settings)
   if @cutoffs.margin is some(margin) and @best is some(best) {
     wanted = worth_reaching(@problem, @goal_metric, @history, @settings, best, margin)
-    if edit @margin_targets is some(kept) {
+    if edit @shortlist is some(kept) {
       kept.update(@problem, @settings, wanted)
     } else {
-      @margin_targets = Targets.new(@problem, @settings, wanted)
+      @shortlist = Shortlist.new(wanted)
     }
+
+    @note_dead_ends()
   }
+}
+
+// `next` can't keep what it finds, so its search is first made here. Otherwise it would go down the
+// same dead ends for every trial.
+fn Explorer.note_dead_ends(edit self) {
+  claim identical(self, Explorer { ..old self, shortlist: @shortlist })
+
+  best = @recommendation() else return
+  if @improvement(best, :no_budget) is not none { return }
+  var shortlist = @shortlist else return
+  _ = @shortlisted_expansion(edit shortlist, :no_budget)
+  @shortlist = shortlist
 }
 
 // What to do next. The answer stays the same until something is observed.
@@ -373,24 +393,44 @@ fn Explorer.improvement(self, best: Recommendation, rules: Rules) -> Proposal? {
 fn Explorer.expansion(self, rules: Rules) -> Proposal? {
   proved require @stopped_by is none and @best is not none
 
-  claim match result {
-    some(proposal) => @permits_under(proposal, rules)
-      and proposal.purpose is :expand(_)
-      and @is_useful_under(proposal, none, rules)
-      and @leads_expansions_under(proposal.setting, rules)
-    none => @has_no_expansion_under(rules)
+  claim @is_next_expansion(result, rules)
+
+  if rules.has_margin and @shortlist is some(kept) {
+    var shortlist = copy kept
+    return @shortlisted_expansion(edit shortlist, rules)
   }
 
-  searched = if rules.has_margin and @margin_targets is some(kept) { kept } else { @targets }
   prove every from in 0..@settings.size {
     every to in 0..@settings.size {
-      is_target(@problem, @settings, searched.wanted, from, to) == @may_aim_at(from, to, rules)
+      is_target(@problem, @settings, from, to) == @may_aim_at(from, to, rules)
     }
   }
 
-  firsts = searched.firsts
-  setting = try @most_promising(@available(rules).filter(other => firsts[other] < @settings.size))
-  @propose(setting, :expand(firsts[setting]))
+  setting = try @most_promising(@expanders(rules))
+  @propose(setting, :expand(@targets[setting]))
+}
+
+// Searches from each setting in order of promise, and marks the dead ends on the way.
+fn Explorer.shortlisted_expansion(self, edit shortlist: Shortlist, rules: Rules) -> Proposal? {
+  proved require @stopped_by is none and rules.has_margin
+  proved require @shortlist is some(kept) and shortlist == kept
+
+  claim shortlist.is_right(@problem, @settings) and shortlist.wanted == old shortlist.wanted
+  claim @is_next_expansion(result, rules)
+
+  runs = unwanted_runs(shortlist.wanted)
+  candidates = @expanders(rules)
+  while @most_promising(candidates.filter(other => not shortlist.dead_ends[other]))
+      is some(setting) {
+    invariant shortlist.is_right(@problem, @settings)
+    decreases shortlist.dead_ends.count(is_dead_end => not is_dead_end)
+
+    target = next_wanted(@problem, @settings, shortlist.wanted, runs, setting, @targets[setting])
+    if target < @settings.size { return @propose(setting, :expand(target)) }
+    shortlist.dead_ends[setting] = true
+  }
+
+  none
 }
 
 fn Explorer.propose(self, setting: Int, purpose: Purpose) -> Proposal {
@@ -433,12 +473,23 @@ fn Explorer.available(self, rules: Rules) -> List<Int> {
   @safe_settings().filter(setting => @settings[setting].trials < @problem.trials_per_setting)
 }
 
+// Those of them that could enlarge the region.
+fn Explorer.expanders(self, rules: Rules) -> List<Int> {
+  proved require @best is not none
+
+  claim every other: Int {
+    result.has(other) == (@may_try_under(other, rules) and @targets[other] < @settings.size)
+  }
+
+  @available(rules).filter(setting => @targets[setting] < @settings.size)
+}
+
 // What's left of the budget, if there is one.
 fn Explorer.trials_left(self) -> Int? {
   @cutoffs.budget.map(budget => max(budget - @history.size, 0))
 }
 
-// Those of them that could be better than the recommendation, by more than any margin.
+// The available settings that could be better than the recommendation, by more than any margin.
 fn Explorer.improvements(self, best: Recommendation, rules: Rules) -> List<Int> {
   proved require @recommends(best)
 
@@ -656,6 +707,15 @@ spec fn Explorer.is_next(self, proposal: Proposal, best: Recommendation, rules: 
   @permits_under(proposal, rules)
     and @is_useful_under(proposal, best, rules)
     and @goes_first_under(proposal, best, rules)
+}
+
+// Whether this is the expansion to propose, or there's none.
+spec fn Explorer.is_next_expansion(self, found: Proposal?, rules: Rules) -> Bool {
+  proposal = found else return @has_no_expansion_under(rules)
+  @permits_under(proposal, rules)
+    and proposal.purpose is :expand(_)
+    and @is_useful_under(proposal, none, rules)
+    and @leads_expansions_under(proposal.setting, rules)
 }
 
 spec fn Explorer.has_no_trial(self, best: Int, rules: Rules) -> Bool {

@@ -5,108 +5,85 @@ import ./knowledge { Knowledge, covers }
 import ./meaning { distance_of }
 import ./problem { Problem }
 
-pub data Targets {
-  // For each setting, whether it's one to reach.
-  wanted: List<Bool>,
-  // For each safe setting, the first wanted one that a trial of it could vouch for, or the number
-  // of settings if there's none.
-  firsts: List<Size>,
-}
+// Moves each safe setting's target on to the first setting that a trial of it could add to the safe
+// region, or to the end. The region only grows and outcomes only narrow, so a target that's been
+// passed never needs a second look, and a whole exploration passes each pair of settings just once.
+pub fn advance_targets(edit targets: [Size], problem: Problem, settings: [Knowledge]) {
+  require targets.size == settings.size
+  proved require covers(problem, settings)
 
-// Whether each setting is outside the safe region.
-pub fn outside_region(settings: [Knowledge]) -> List<Bool> {
-  claim result.size == settings.size
-  claim every setting, known in settings { result[setting] == not known.is_safe() }
-
-  settings.map(known => not known.is_safe())
-}
-
-pub fn Targets.new(problem: Problem, settings: [Knowledge], take wanted: List<Bool>) -> Targets {
-  proved require covers(problem, settings) and wanted.size == settings.size
-
-  claim result.are_right(problem, settings) and result.wanted == old wanted
-
-  var targets = Targets { wanted, firsts: List.filled(settings.size, Size(0)) }
-  targets.update(problem, settings, wanted)
-  targets
-}
-
-// Outcomes only narrow, so a wanted setting that a search has passed never needs a second look. If
-// no setting comes to be wanted, a whole exploration passes each pair of settings just once.
-pub fn Targets.update(edit self, problem: Problem, settings: [Knowledge], take wanted: List<Bool>) {
-  proved require covers(problem, settings) and wanted.size == settings.size
-  proved require @wanted.size == settings.size and @firsts.size == settings.size
-  proved require every setting in 0..settings.size {
-    if settings[setting].is_safe() {
-      has_no_target_below(problem, settings, @wanted, setting, @firsts[setting])
+  claim every setting, known in settings {
+    if known.is_safe() {
+      is_next_target(problem, settings, setting, (old targets)[setting], targets[setting])
     } else {
-      @firsts[setting] == 0
+      targets[setting] == (old targets)[setting]
     }
   }
 
-  claim @are_right(problem, settings) and @wanted == old wanted
-
-  added = newly_wanted(@wanted, wanted)
+  wanted = settings.map(known => not known.is_safe())
   runs = unwanted_runs(wanted)
   for setting, known in settings {
-    if not known.is_safe() { continue }
-    start = @firsts[setting]
-    @firsts[setting] = first_among(problem, settings, added, setting, start)
-      else next_target(problem, settings, wanted, runs, setting, start)
+    if known.is_safe() {
+      targets[setting] = next_wanted(problem, settings, wanted, runs, setting, targets[setting])
+    }
+  }
+}
+
+// The targets that a margin leaves. One that's dropped can come back when the recommendation moves
+// away from it, so a search of these can't just carry on from where it was.
+pub data Shortlist {
+  // For each setting, whether it's worth reaching.
+  wanted: List<Bool>,
+  // For each setting, whether a search has found that a trial of it could vouch for none of those.
+  dead_ends: List<Bool>,
+}
+
+pub fn Shortlist.new(take wanted: List<Bool>) -> Shortlist {
+  Shortlist { dead_ends: List.filled(wanted.size, false), wanted }
+}
+
+// Outcomes only narrow, so a dead end stays one unless it can reach a setting that's newly wanted.
+pub fn Shortlist.update(
+  edit self,
+  problem: Problem,
+  settings: [Knowledge],
+  take wanted: List<Bool>,
+) {
+  proved require covers(problem, settings) and wanted.size == settings.size
+  proved require @is_right(problem, settings)
+
+  claim @is_right(problem, settings) and @wanted == old wanted
+
+  added = newly_wanted(@wanted, wanted)
+  for setting in 0..settings.size {
+    if @dead_ends[setting]
+        and added.any(target => could_reach(problem, settings, setting, target)) {
+      @dead_ends[setting] = false
+    }
   }
 
   @wanted = wanted
 }
 
-fn newly_wanted(before: [Bool], wanted: [Bool]) -> List<Size> {
+fn newly_wanted(before: [Bool], wanted: [Bool]) -> List<Int> {
   proved require before.size == wanted.size
 
-  claim result.is_sorted()
-  claim every setting in result { setting < wanted.size and wanted[setting] }
+  claim every setting in result { 0 <= setting < wanted.size }
   claim every setting in 0..wanted.size {
     if wanted[setting] and not before[setting] { result.has(setting) }
   }
 
-  var added = List<Size>()
+  var added = List<Int>()
   for setting, is_wanted in wanted {
-    invariant added.is_sorted() and every other in added { other < setting }
-
     if is_wanted and not before[setting] { added.push(setting) }
   }
 
   added
 }
 
-// The first of the choices that's below the end, and that a trial of the setting could vouch for.
-fn first_among(
-  problem: Problem,
-  settings: [Knowledge],
-  choices: [Size],
-  setting: Int,
-  end: Size,
-) -> Size? {
-  proved require covers(problem, settings) and 0 <= setting < settings.size
-  proved require choices.is_sorted() and every choice in choices { choice < settings.size }
-
-  claim if result is some(found) {
-    found < end and choices.has(found) and may_reach(problem, settings, setting, found)
-  }
-
-  claim every choice in choices {
-    if choice < (result else end) { not may_reach(problem, settings, setting, choice) }
-  }
-
-  for choice in choices {
-    if choice >= end { return none }
-    if could_reach(problem, settings, setting, choice) { return choice }
-  }
-
-  none
-}
-
 // For each setting, how many unwanted ones come straight after it. A search skips those in one
 // step, so it takes no longer when the region is large.
-fn unwanted_runs(wanted: [Bool]) -> List<Size> {
+pub fn unwanted_runs(wanted: [Bool]) -> List<Size> {
   claim are_unwanted_runs(wanted, result)
 
   var runs = List.filled(wanted.size, Size(0))
@@ -117,7 +94,8 @@ fn unwanted_runs(wanted: [Bool]) -> List<Size> {
   runs
 }
 
-fn next_target(
+// The first wanted setting from the start on that a trial could vouch for, or else the end.
+pub fn next_wanted(
   problem: Problem,
   settings: [Knowledge],
   wanted: [Bool],
@@ -128,8 +106,14 @@ fn next_target(
   proved require covers(problem, settings) and 0 <= setting < settings.size
   proved require wanted.size == settings.size and are_unwanted_runs(wanted, runs)
 
-  claim result == settings.size or is_target(problem, settings, wanted, setting, result)
-  claim every passed in start..result { not is_target(problem, settings, wanted, setting, passed) }
+  claim result <= settings.size
+  claim if result < settings.size {
+    wanted[result] and may_reach(problem, settings, setting, result)
+  }
+
+  claim every passed in start..result {
+    not (wanted[passed] and may_reach(problem, settings, setting, passed))
+  }
 
   var target = start
   while target < settings.size {
@@ -150,7 +134,7 @@ fn could_reach(problem: Problem, settings: [Knowledge], setting: Int, target: In
 }
 
 // Whether each setting is followed by at least as many unwanted ones as its run says.
-spec fn are_unwanted_runs(wanted: [Bool], runs: [Size]) -> Bool {
+pub spec fn are_unwanted_runs(wanted: [Bool], runs: [Size]) -> Bool {
   runs.size == wanted.size and every at, run in runs {
     at + run < wanted.size and every after in at + 1..at + 1 + run { not wanted[after] }
   }
@@ -161,36 +145,34 @@ pub spec fn may_reach(problem: Problem, settings: [Knowledge], setting: Int, tar
     and here.may_vouch(problem, distance_of(problem.distances, setting, target))
 }
 
-pub spec fn is_target(
-  problem: Problem,
-  settings: [Knowledge],
-  wanted: [Bool],
-  setting: Int,
-  target: Int,
-) -> Bool {
-  0 <= target < wanted.size and wanted[target] and may_reach(problem, settings, setting, target)
+pub spec fn is_target(problem: Problem, settings: [Knowledge], setting: Int, target: Int) -> Bool {
+  settings.get(target) is some(there)
+    and not there.is_declared_safe
+    and there.voucher is none
+    and may_reach(problem, settings, setting, target)
 }
 
-pub spec fn has_no_target_below(
+// Whether a search from start should end at found.
+pub spec fn is_next_target(
   problem: Problem,
   settings: [Knowledge],
-  wanted: [Bool],
   setting: Int,
-  end: Int,
+  start: Int,
+  found: Int,
 ) -> Bool {
-  every passed in 0..end { not is_target(problem, settings, wanted, setting, passed) }
+  (found == settings.size or is_target(problem, settings, setting, found))
+    and every passed in start..found { not is_target(problem, settings, setting, passed) }
 }
 
-// Whether each safe setting's search is at its first target, and no other's has begun.
-pub spec fn Targets.are_right(self, problem: Problem, settings: [Knowledge]) -> Bool {
+// Whether no dead end can reach a setting that's wanted.
+pub spec fn Shortlist.is_right(self, problem: Problem, settings: [Knowledge]) -> Bool {
   @wanted.size == settings.size
-    and @firsts.size == settings.size
-    and every setting, first in @firsts {
-      if settings[setting].is_safe() {
-        (first == settings.size or is_target(problem, settings, @wanted, setting, first))
-          and has_no_target_below(problem, settings, @wanted, setting, first)
-      } else {
-        first == 0
+    and @dead_ends.size == settings.size
+    and every setting in 0..settings.size {
+      every target in 0..settings.size {
+        not (@dead_ends[setting]
+          and @wanted[target]
+          and may_reach(problem, settings, setting, target))
       }
     }
 }
