@@ -15,7 +15,8 @@ import ./gain { gain_over, worth_reaching }
 import ./knowledge { Knowledge, find_best, initial_knowledge, is_best }
 import ./meaning {
   ceiling, floor, gain_of, is_consistent, is_first_voucher, is_in_region, is_observation,
-  is_ruled_out, may_add, ranks_first, trials_of,
+  is_ruled_out, is_too_high, is_too_low, limit_of, one_observation_rules_out, shows_unsafe, may_add,
+  ranks_first, trials_of,
 }
 import ./metric
 import ./problem
@@ -551,6 +552,14 @@ fn Explorer.includes(self, scope: Scope, setting: Int) -> Bool {
   proved require @stopped_by is none and 0 <= setting < @settings.size
 
   claim result == @is_in_scope(scope, setting)
+
+  prove every metric in 0..@problem.metrics.size {
+    (any seen in @history { shows_unsafe(@problem, metric, seen, setting) })
+      == (is_too_high(floor(@problem, metric, @history, setting), limit_of(@problem, metric))
+        or is_too_low(ceiling(@problem, metric, @history, setting), limit_of(@problem, metric)))
+  } by {
+    one_observation_rules_out(@problem, metric, @history, setting)
+  }
 
   match scope {
     :in_region => @settings[setting].is_safe()

@@ -1,7 +1,7 @@
 // How much a setting could beat the recommendation by.
 
 import ./knowledge { Knowledge, summarizes }
-import ./meaning { gain_of, is_setting }
+import ./meaning { ceiling, change, floor, gain_of, is_observation, is_setting }
 import ./problem { Observation, Problem }
 
 // The most by which a setting could beat the best one, in the goal's units, if it's within the
@@ -24,6 +24,9 @@ pub fn gain_over(
   hoped = goal.best_case(measured.limit.narrow(settings[setting].outcomes[goal_metric]))
   feared = goal.worst_case(measured.limit.narrow(settings[best].outcomes[goal_metric]))
   if not goal.is_better(hoped, feared) { return 0 }
+
+  proof outcomes_are_bounded(problem, goal_metric, history, setting)
+  proof outcomes_are_bounded(problem, goal_metric, history, best)
   min((hoped - feared).abs(), measured.max_change(problem.distances.between(best, setting)))
 }
 
@@ -50,4 +53,19 @@ pub fn worth_reaching(
     not settings[setting].is_safe()
       and gain_over(problem, goal_metric, history, settings, best, setting) > margin
   })
+}
+
+// One observation is enough to make the difference of two outcomes fit in an i128, though only
+// just.
+proof fn outcomes_are_bounded(problem: Problem, metric: Int, history: [Observation], setting: Int) {
+  require problem.is_sensible() and 0 <= metric < problem.metrics.size
+  require not history.is_empty() and is_observation(problem, history[history.size - 1])
+  require is_setting(problem, setting)
+
+  claim floor(problem, metric, history, setting) >= -(1 << 126)
+  claim ceiling(problem, metric, history, setting) < 1 << 126
+
+  from = history[history.size - 1].setting
+  prove 0 <= problem.distances.between(from, setting) <= Int.max_value()
+  prove change(problem, metric, from, setting) <= Int.max_value() * Int.max_value()
 }

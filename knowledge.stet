@@ -1,8 +1,8 @@
 // A running summary of what's known about one setting, so that no decision has to read the history.
 
 import ./meaning {
-  ceiling, floor, is_first_voucher, is_observation, is_setting, is_well_formed, may_clear,
-  ranks_first, rows_of, shows_safe, trials_of,
+  ceiling, floor, is_first_voucher, is_observation, is_setting, is_too_high, is_too_low,
+  is_well_formed, may_clear, ranks_first, rows_of, shows_safe, trials_of,
 }
 import ./metric { Interval, unknown }
 import ./problem { Observation, Problem }
@@ -60,6 +60,11 @@ pub fn Knowledge.is_safe(self) -> Bool { @is_declared_safe or @voucher is not no
 // one observation, so this never rules a setting out by two of them together.
 pub fn Knowledge.could_be_safe(self, problem: Problem) -> Bool {
   proved require @outcomes.size == problem.metrics.size
+
+  claim result == every at, metric in problem.metrics {
+    not is_too_high(@outcomes[at].low, metric.limit)
+      and not is_too_low(@outcomes[at].high, metric.limit)
+  }
 
   for at, metric in problem.metrics {
     if not metric.limit.allows_some(@outcomes[at]) { return false }

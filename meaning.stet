@@ -238,6 +238,26 @@ pub spec fn ceiling(problem: Problem, metric: Int, history: [Observation], setti
   min(ceiling(problem, metric, earlier, setting), highest(problem, metric, latest, setting))
 }
 
+// Each end of what the observations allow comes from just one of them.
+pub proof fn one_observation_rules_out(
+  problem: Problem,
+  metric: Int,
+  history: [Observation],
+  setting: Int,
+) {
+  spec limit = limit_of(problem, metric)
+
+  require not is_too_high(i128.min_value(), limit) and not is_too_low(i128.max_value(), limit)
+
+  claim (any seen in history { shows_unsafe(problem, metric, seen, setting) })
+    == (is_too_high(floor(problem, metric, history, setting), limit)
+      or is_too_low(ceiling(problem, metric, history, setting), limit))
+
+  if not history.is_empty() {
+    one_observation_rules_out(problem, metric, history[..history.size - 1], setting)
+  }
+}
+
 // How far the observations let one setting's outcome be above another's, with both of them safe.
 pub spec fn most_above(
   problem: Problem,

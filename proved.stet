@@ -5,9 +5,9 @@ part proofs/ending, proofs/explanation
 
 import ./cautious { BadObservation, Contradiction, Explorer, Recommendation }
 import ./meaning {
-  ceiling, change, disagree, distance_of, floor, highest, is_consistent, is_in_region, is_setting,
-  is_too_high, is_too_low, item, limit_of, lowest, may_add, may_clear, noise_of, rows_of,
-  shows_safe, shows_unsafe, trials_of,
+  ceiling, change, disagree, distance_of, floor, gain_of, highest, is_consistent, is_in_region,
+  is_setting, is_too_high, is_too_low, item, limit_of, lowest, may_add, may_clear, noise_of,
+  rows_of, shows_safe, shows_unsafe, trials_of,
 }
 import ./problem { Observation, Problem }
 
@@ -65,24 +65,24 @@ pub proof fn no_safe_setting_is_much_better(explorer: Explorer, truth: [List<Int
   require is_true(explorer.problem, explorer.observations(), truth)
   require explorer.is_known_safe(other)
 
-  claim if explorer.next() returns step and step is :finished(best) {
+  spec margin = explorer.cutoffs.margin else 0
+
+  claim if explorer.next() returns step and step is :finished(best) and has_budget_left(explorer) {
     score(explorer, truth, other) - score(explorer, truth, best.setting)
-      <= 2 * noise_of(explorer.problem, explorer.goal_metric)
+      <= max(2 * noise_of(explorer.problem, explorer.goal_metric), margin)
   }
 
-  // One that could still have been tried is no better at all.
+  // One that could still have been tried is no better at all, or not by more than the margin.
   claim if explorer.next() returns step and step is :finished(best) and explorer.may_try(other) {
-    score(explorer, truth, other) <= score(explorer, truth, best.setting)
+    score(explorer, truth, other) - score(explorer, truth, best.setting) <= margin
   }
 
   :finished(chosen) = explorer.next() else return
   history = explorer.observations()
   truth_is_bracketed(explorer.problem, history, truth, explorer.goal_metric, other)
   truth_is_bracketed(explorer.problem, history, truth, explorer.goal_metric, chosen.setting)
-
-  // A trial may have been ruled out by the goal's own limit, which neither setting is beyond.
   region_is_safe(explorer.problem, history, truth, other)
-  region_is_safe(explorer.problem, history, truth, chosen.setting)
+  gain_covers_the_lead(explorer, truth, chosen.setting, other)
 }
 
 pub proof fn no_trial_would_enlarge_the_region(
@@ -95,9 +95,22 @@ pub proof fn no_trial_would_enlarge_the_region(
   require explorer.may_try(skipped.setting) and is_within_noise(explorer.problem, skipped, truth)
   require is_setting(explorer.problem, target) and shows_safe(explorer.problem, skipped, target)
 
-  claim if explorer.next() returns step and step is :finished(_) { explorer.is_known_safe(target) }
+  // A margin may leave out a setting that could have been added, but only if it's no great loss.
+  claim if explorer.next() returns step and step is :finished(best) {
+    explorer.is_known_safe(target)
+      or (explorer.cutoffs.margin is some(margin)
+        and score(explorer, truth, target) - score(explorer, truth, best.setting) <= margin)
+  }
 
   true_readings_count_as_possible(explorer.problem, explorer.observations(), truth, skipped, target)
+
+  chosen = explorer.recommendation() else return
+  region_is_safe(explorer.problem, [skipped], truth, target)
+  gain_covers_the_lead(explorer, truth, chosen.setting, target)
+}
+
+spec fn has_budget_left(explorer: Explorer) -> Bool {
+  if explorer.cutoffs.budget is some(budget) { explorer.observations().size < budget }
 }
 
 spec fn outcome(truth: [List<Int>], metric: Int, setting: Int) -> Int {
@@ -185,6 +198,20 @@ proof fn truth_is_bracketed(
   latest = history.last() else return
   truth_is_bracketed(problem, history[..history.size - 1], truth, metric, setting)
   observation_is_right(problem, latest, truth, metric, setting)
+}
+
+proof fn gain_covers_the_lead(explorer: Explorer, truth: [List<Int>], best: Int, other: Int) {
+  spec history = explorer.observations()
+
+  require is_true(explorer.problem, history, truth) and explorer.is_known_safe(best)
+  require is_setting(explorer.problem, other) and is_safe(explorer.problem, truth, other)
+
+  claim score(explorer, truth, other) - score(explorer, truth, best)
+    <= gain_of(explorer.problem, explorer.goal_metric, history, best, other)
+
+  truth_is_bracketed(explorer.problem, history, truth, explorer.goal_metric, other)
+  truth_is_bracketed(explorer.problem, history, truth, explorer.goal_metric, best)
+  region_is_safe(explorer.problem, history, truth, best)
 }
 
 proof fn observation_is_right(
