@@ -1,13 +1,13 @@
 // What's proved of a whole exploration, and of the real system. This file is only here for its
 // proofs. `truth` has each metric's true outcome at each setting.
 
-part proofs/ending, proofs/explanation
+part proofs/ending, proofs/explanation, proofs/outlook
 
 import ./cautious { BadObservation, Contradiction, Explorer, Recommendation }
 import ./meaning {
   ceiling, change, disagree, distance_of, floor, gain_of, highest, is_consistent, is_in_region,
-  is_setting, is_too_high, is_too_low, item, limit_of, lowest, may_add, may_clear, noise_of,
-  rows_of, shows_safe, shows_unsafe, trials_of,
+  is_ruled_out, is_setting, is_too_high, is_too_low, item, limit_of, lowest, may_add, may_clear,
+  noise_of, rows_of, shows_safe, shows_unsafe, trials_of,
 }
 import ./problem { Observation, Problem }
 
