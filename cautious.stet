@@ -418,17 +418,26 @@ fn Explorer.shortlisted_expansion(self, edit shortlist: Shortlist, rules: Rules)
 
   claim shortlist.is_right(@problem, @settings) and shortlist.wanted == old shortlist.wanted
   claim @is_next_expansion(result, rules)
+  claim never panics
 
   runs = unwanted_runs(shortlist.wanted)
-  candidates = @expanders(rules)
-  while @most_promising(candidates.filter(other => not shortlist.dead_ends[other]))
-      is some(setting) {
+  var candidates = @expanders(rules).filter(other => not shortlist.dead_ends[other])
+  while @most_promising(candidates) is some(setting) {
     invariant shortlist.is_right(@problem, @settings)
-    decreases shortlist.dead_ends.count(is_dead_end => not is_dead_end)
+    invariant every other in candidates { @may_try_under(other, rules) }
+    invariant every other in 0..@settings.size {
+      if @may_try_under(other, rules) and @targets[other] < @settings.size {
+        shortlist.dead_ends[other] or candidates.has(other)
+      }
+    }
+
+    // An importer that says `must terminate` has to see this without using any claims.
+    decreases candidates.size
 
     target = next_wanted(@problem, @settings, shortlist.wanted, runs, setting, @targets[setting])
     if target < @settings.size { return @propose(setting, :expand(target)) }
     shortlist.dead_ends[setting] = true
+    _ = candidates.remove(candidates.find(setting) else panic("the leader is a candidate"))
   }
 
   none

@@ -166,6 +166,15 @@ spec fn has_valid_entries(rows: [List<Int>]) -> Bool {
   }
 }
 
+pub proof fn distance_fits(distances: Distances, from: Int, to: Int) {
+  require is_well_formed(distances)
+  require 0 <= from < rows_of(distances).size and 0 <= to < rows_of(distances).size
+
+  claim distance_of(distances, from, to) <= Int.max_value()
+
+  if distances is :points(points) { gap_fits_in_the_box(points, from, to, points[from].size) }
+}
+
 proof fn gap_fits_in_the_box(points: [List<Int>], from: Int, to: Int, axes: Int) {
   require 0 <= from < points.size and 0 <= to < points.size
 

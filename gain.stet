@@ -1,5 +1,6 @@
 // How much a setting could beat the recommendation by.
 
+import ./distances { distance_fits }
 import ./knowledge { Knowledge, summarizes }
 import ./meaning { ceiling, change, floor, gain_of, is_observation, is_setting }
 import ./problem { Observation, Problem }
@@ -66,6 +67,6 @@ proof fn outcomes_are_bounded(problem: Problem, metric: Int, history: [Observati
   claim ceiling(problem, metric, history, setting) < 1 << 126
 
   from = history[history.size - 1].setting
-  prove 0 <= problem.distances.between(from, setting) <= Int.max_value()
+  distance_fits(problem.distances, from, setting)
   prove change(problem, metric, from, setting) <= Int.max_value() * Int.max_value()
 }
