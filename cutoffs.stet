@@ -3,6 +3,7 @@
 // These are given beside a Problem, and have a failure of their own. Callers may match on all of
 // Problem's fields or BadProblem's cases, so adding one there would stop their programs building.
 
+// When to finish early. Either can be left out.
 pub data Cutoffs {
   // A trial is proposed only if its setting, or an expansion's target, could beat the
   // recommendation by more than this, in the goal's units.

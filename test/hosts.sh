@@ -1,5 +1,5 @@
 #!/bin/sh
-# Builds the package for Python, and runs the example there.
+# Builds the package for Python, and runs the programs in hosts/.
 set -e
 
 scratch=$(mktemp -d)
@@ -9,3 +9,4 @@ python3 -m zipfile -e "$scratch"/python/*.whl "$scratch/site-packages"
 printed=$(PYTHONPATH="$scratch/site-packages" python3 -B hosts/example.py)
 echo "$printed"
 test "$printed" = "use 30, for 79 to 81"
+PYTHONPATH="$scratch/site-packages" python3 -B hosts/outlook.py

@@ -20,7 +20,7 @@ cat > src/main.stet <<'END'
 must only panic explicitly
 must terminate
 
-import local/cautious { Explorer, Metric, Problem }
+import local/cautious { BadProblem, Cutoffs, Explorer, Metric, Problem }
 
 pub proof fn proposals_are_called_safe(explorer: Explorer) {
   claim if explorer.next() returns step and step is :trial(proposal) {
@@ -39,6 +39,28 @@ pub fn report(take problem: Problem, setting: Int, readings: [Int]) -> Text {
   "{explorer.safe_settings()} after {explorer.observations()}"
 }
 
+pub fn look_ahead(take problem: Problem, cutoffs: Cutoffs, readings: [Int]) -> Text {
+  claim never panics
+
+  var explorer = Explorer.with_cutoffs(problem, cutoffs) catch reason { return "{reason}" }
+  explorer.observe(0, readings) catch reason { return "{reason}" }
+  outlook = explorer.outlook() else return "nothing"
+  "{outlook.anywhere.amount} to gain"
+}
+
+// These two stop building if BadProblem gains a case, or Problem a field.
+pub fn is_about_a_metric(reason: BadProblem) -> Bool {
+  match reason {
+    :negative_bound(_) | :empty_limit(_) | :repeated_metric(_) | :unknown_goal(_) => true
+    :bad_distances(_) | :no_safe_setting | :unknown_safe_setting(_) | :no_trials_allowed => false
+  }
+}
+
+pub fn retries(problem: Problem) -> Bool {
+  Problem { distances: _, known_safe: _, metrics: _, goal: _, trials_per_setting } = problem
+  trials_per_setting > 1
+}
+
 fn main() {
   problem = Problem {
     distances: :matrix([[0, 1], [1, 0]]),
@@ -47,11 +69,12 @@ fn main() {
     goal: :maximize("heat"),
   }
 
-  Console.print(report(problem, 0, [50]))
+  ahead = look_ahead(copy problem, Cutoffs { margin: 5 }, [50])
+  Console.print("{report(problem, 0, [50])}, {ahead}")
 }
 END
 stet release
-test "$(out/main)" = "[0, 1] after [setting 0 read [50]]"
+test "$(out/main)" = "[0, 1] after [setting 0 read [50]], 10 to gain"
 
 # A helper that trusts its arguments can't be called.
 cat > src/main.stet <<'END'
