@@ -48,8 +48,8 @@ None. The seven earlier ones are settled, and are at the end.
   recommendation moves away from it. A margin can be as large as any gain.
 - Every accepted observation uses one trial of a budget. Once that's used up, it's finished, unless
   it's stopped or no safe setting has been tried yet.
-- A negative margin or a budget below 1 is refused. A fault in the problem is reported first, then
-  one in the margin.
+- A margin and a budget are given beside the problem, to `Explorer.with_cutoffs`. A negative margin
+  or a budget below 1 is refused. A fault in the problem is reported first, then one in the margin.
 - There's an outlook exactly when there's a recommendation. Its gains count settings that have no
   trials left, and the second leaves out only those that one observation puts wholly beyond a limit.
 - The outlook's state is the first of these under which a trial would be proposed: as stated, with

@@ -51,6 +51,7 @@ Python, whose wheel is built by `stet build --lib python cautious.stet -o dist/p
 | `next()` | A `:trial`, with its `setting`, `purpose` (`:improve` or `:expand(target)`) and `evidence` (`:declared` or `:vouched_by(observation)`). Or `:finished` with the recommendation, or `:stopped` with the pair that conflict. |
 | `observe(setting, readings)` | Records a trial, with the readings in the order of `metrics`. It needn't have been proposed. |
 | `recommendation()` | The best so far: the tried, safe setting whose worst case is best, and the range of its true outcome. |
+| `outlook()` | What you'd give up by stopping now (below). |
 | `safe_settings()`, `evidence(setting)` | The safe region, and why a setting is in it. |
 | `contradiction()` | What stopped the exploration, if anything. After that, nothing is called safe or recommended. |
 | `observations()` | The history. Replay it into a new explorer to resume, or to carry on with looser bounds. |
@@ -70,18 +71,85 @@ about 2 s for 2,000 settings, so give a large set as points.
 Stet refuses these calls in a file that says `must not panic`. Write `must only panic explicitly`
 there, and `claim never panics` in the function that makes them, as test/importing.sh does.
 
+## Stopping when it's good enough
+To give a problem a margin, a budget or both, start it with `Explorer.with_cutoffs`. You can ask any
+explorer for its `outlook()`. hosts/outlook.py uses all three from Python.
+
+```stet
+import local/cautious { Cutoffs, Explorer, Metric, Problem }
+
+const powers = [0, 10, 20, 30, 40, 50]
+
+fn main() {
+  problem = Problem {
+    distances: :points(powers.map(power => [power])),
+    known_safe: [0],
+    metrics: [Metric { name: "heat", noise: 1, slope: 3, limit: :at_most(100) }],
+    goal: :maximize("heat"),
+  }
+
+  // A trial has to offer more than 41 units of heat, and there can be at most 5.
+  var explorer = Explorer.with_cutoffs(problem, Cutoffs { margin: 41, budget: 5 })
+  while explorer.next() is :trial(proposal) {
+    explorer.observe(proposal.setting, [20 + 2 * powers[proposal.setting]])
+  }
+
+  outlook = explorer.outlook() else return Console.print("stopped by a contradiction")
+  Console.print("at most {outlook.anywhere.amount} to gain")  // at most 41 to gain
+  if outlook.state is :good_enough(skipped) {
+    Console.print("you could still try {powers[skipped.setting]}")  // you could still try 30
+  }
+}
+```
+
+A setting's *gain* is the most by which it could beat the recommendation, in the goal's units. It's
+the smaller of the goal's slope times the distance between the two, and how far its best case beats
+the recommendation's worst case, taking neither beyond the goal's own limit. It's never below 0.
+Gains and margins are exact 128-bit integers.
+
+| In `Cutoffs` | What it is |
+|-|-|
+| `margin` | 0 or more. An improvement is proposed only if its gain is more than this, and an expansion only if its target's is. So 0 differs from none: it drops expansions toward settings that can't be better. |
+| `budget` | 1 or more trials. Every accepted observation uses one, proposed or not. Once it's used up, exploration is finished, though you can still report observations. Until a safe setting has been tried, the first of `known_safe` is still proposed. |
+
+Any other value fails with a `BadCutoffs` that says why.
+
+| In an `Outlook` | What it is |
+|-|-|
+| `in_region` | The largest gain in the safe region: its `amount`, and the lowest `setting` that has it, or none if it's 0. |
+| `anywhere` | The same for all settings, apart from those where a single observation puts a metric wholly beyond its limit. |
+| `observations`, `trials_left` | How many observations there are, and what's left of any budget. |
+| `state` | The first that applies of `:exploring` (a trial is proposed), `:out_of_budget` (one would be, with no budget), `:good_enough` (with no margin either), `:needs_retry` (with no cap on trials per setting either) and `:nothing_left`. The first four hold that trial, which is safe to run. |
+
+There's no outlook while there's no recommendation.
+
+**Cutoffs never weaken safety, but they change what the finish promises.** If your bounds are true:
+
+| At the finish | With neither | With a margin | With the budget used up |
+|-|-|-|-|
+| A safe setting with trials left beats the recommendation by at most | 0 | the margin | `in_region` |
+| Any setting in the region beats it by at most | twice the noise | that or the margin, whichever is more | `in_region` |
+| Trying a safe setting with trials left could add to the region | nothing | only settings that are within the margin of the recommendation, or worse | any setting that's safe |
+
+So a margin may miss a way that leads on, through settings that are no better to some that are. In
+every case, `anywhere` bounds what you miss.
+
+With a margin, exploring 10,000 settings took from under a second to 8 s, when every one was
+tried. An outlook costs a few times as much as `next()`.
+
 ## What's proved
-For any problem and any readings:
+For any problem, any cutoffs and any readings:
 - No call panics or hangs, even on the largest numbers.
 - A problem is accepted exactly when it's valid. Its distances have to fit in 64 bits, and be 0 from
   a setting to itself, never negative, symmetric and free of shortcuts. Its declared settings have to
   exist, and its goal has to name a metric. Each metric needs a name of its own, a limit that allows
   some outcome, and a noise and slope of 0 or more. There has to be a declared setting, and at least
-  one trial per setting.
+  one trial per setting. A margin can't be negative, and a budget has to be at least 1.
 - An observation is accepted exactly when its setting exists and it has a reading for each metric.
   One that's refused changes nothing.
 - If you try what's proposed and report it, exploration ends within `trials_per_setting` times as
-  many trials as there are settings.
+  many trials as there are settings. Once a budget is used up, a trial is proposed only while there's
+  no recommendation.
 - Each proposal was declared safe, or comes with the first of your observations that vouches for it.
 - Exploration stops exactly when two observations conflict, or one puts a declared setting beyond a
   limit, and no later observation undoes the stop. The pair that's reported is the first observation
@@ -91,16 +159,24 @@ For any problem and any readings:
   worst case.
 - Until there's a recommendation, the proposal is the first of `known_safe`. After that, improvements
   are proposed before expansions, and the best best case goes first. Ties go to the lowest setting,
-  and an expansion's target is the lowest that it may add.
+  and an expansion's target is the lowest that it may add. With a margin, only improvements and
+  targets whose gain is more than it count.
+- There's an outlook exactly when there's a recommendation. Its gains, their settings, its counts
+  and its state are as described above, and each trial that it holds is the one that would be
+  proposed. It's finished exactly when there's an outlook whose state isn't `:exploring`.
 
 And if your slopes, noise and declared settings are true of the system (proved.stet):
-- No setting that's proposed, recommended or called safe has a true outcome beyond a limit.
+- No setting that's proposed, recommended, called safe or held by an outlook has a true outcome beyond a limit.
 - Exploration is never stopped.
 - A recommendation's range holds its true outcome, and is no wider than twice the noise.
-- At the finish, no safe setting with trials left is better than the recommendation, and trying one
-  wouldn't enlarge the region. One that has used up its trials might, with a luckier reading.
-- At the finish, no setting in the safe region beats the recommendation by more than twice the noise.
-  There may be a better one that the region never reached.
+- No setting in the safe region beats the recommendation by more than the outlook's `in_region`, and
+  none that's truly within the limits beats it by more than `anywhere`.
+- At a finish with no margin and no budget used up, no safe setting with trials left is better than
+  the recommendation, and trying one wouldn't enlarge the region. One that has used up its trials
+  might, with a luckier reading.
+- At such a finish, no setting in the safe region beats the recommendation by more than twice the
+  noise. There may be a better one that the region never reached.
+- At any other finish, what the table above says.
 
 The proofs take true outcomes to be integers. They don't cover running out of memory, how long a call
 takes, or the passing of values to and from Python. No rule rests on a check at run time.
@@ -110,7 +186,8 @@ takes, or the passing of values to and from Python. No rule rests on a check at 
   vouch for an expansion's target. The proofs only show that each passes a rule in meaning.stet. The
   tests compare every answer with a model that tries every number.
 - Which metric and which declaration a contradiction names, if several would do.
-- The reason that's given for refusing a problem or an observation.
-- Calls from Python, by running hosts/example.py.
+- The reason that's given for refusing a problem, cutoffs or an observation.
+- Calls from Python, by running the programs in hosts/.
 - That a program which imports the package can be released, and can only make the calls above.
-- That a large problem is quick when few of its settings are outside the safe region.
+- That a large problem is quick when few of its settings are outside the safe region, and that
+  10,000 settings are explored quickly with a margin.

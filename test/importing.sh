@@ -10,10 +10,19 @@ stet new "$scratch/program" tool empty
 cd "$scratch/program"
 stet add "$package" local/cautious
 
-# README.md's example can be released, and prints what it says.
-sed -n '/^```stet$/,/^```$/ { /^```/d; p; }' "$package/README.md" > src/main.stet
+# README.md's examples can be released, and print what it says.
+example() {
+  awk -v wanted="$1" '/^```/ { inside = /stet/ && ++count == wanted; next } inside' "$package/README.md"
+}
+
+example 1 > src/main.stet
 stet release
 test "$(out/main)" = "use 30"
+
+example 2 > src/main.stet
+stet release
+test "$(out/main)" = "at most 41 to gain
+you could still try 30"
 
 # So can a program that makes every call, on any problem, and rests its own proofs on ours.
 cat > src/main.stet <<'END'
