@@ -423,6 +423,7 @@ fn Explorer.shortlisted_expansion(self, edit shortlist: Shortlist, rules: Rules)
   runs = unwanted_runs(shortlist.wanted)
   var candidates = @expanders(rules).filter(other => not shortlist.dead_ends[other])
   while @most_promising(candidates) is some(setting) {
+    // A setting only leaves the candidates once it's rightly marked as a dead end.
     invariant shortlist.is_right(@problem, @settings)
     invariant every other in candidates { @may_try_under(other, rules) }
     invariant every other in 0..@settings.size {

@@ -68,5 +68,7 @@ proof fn outcomes_are_bounded(problem: Problem, metric: Int, history: [Observati
 
   from = history[history.size - 1].setting
   distance_fits(problem.distances, from, setting)
+
+  // This leaves just enough room below 2^126 for a reading and its noise.
   prove change(problem, metric, from, setting) <= Int.max_value() * Int.max_value()
 }

@@ -82,6 +82,7 @@ pub fn find_best(problem: Problem, goal_metric: Size, settings: [Knowledge]) -> 
   goal = problem.goal
   var best: Size? = none
   for setting, known in settings {
+    // This is the best of the settings that have been looked at.
     invariant is_best(problem, goal_metric, settings[..setting], best)
 
     if known.trials == 0 or not known.is_safe() { continue }

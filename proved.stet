@@ -80,7 +80,6 @@ pub proof fn no_safe_setting_is_much_better(explorer: Explorer, truth: [List<Int
   :finished(chosen) = explorer.next() else return
   history = explorer.observations()
   truth_is_bracketed(explorer.problem, history, truth, explorer.goal_metric, other)
-  truth_is_bracketed(explorer.problem, history, truth, explorer.goal_metric, chosen.setting)
   region_is_safe(explorer.problem, history, truth, other)
   gain_covers_the_lead(explorer, truth, chosen.setting, other)
 }
@@ -105,7 +104,6 @@ pub proof fn no_trial_would_enlarge_the_region(
   true_readings_count_as_possible(explorer.problem, explorer.observations(), truth, skipped, target)
 
   chosen = explorer.recommendation() else return
-  region_is_safe(explorer.problem, [skipped], truth, target)
   gain_covers_the_lead(explorer, truth, chosen.setting, target)
 }
 
