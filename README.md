@@ -125,11 +125,11 @@ There's no outlook while there's no recommendation.
 
 **Cutoffs never weaken safety, but they change what the finish promises.** If your bounds are true:
 
-| At the finish | With neither | With a margin | With the budget used up |
+| At the finish | With no margin | With a margin | With the budget used up, either way |
 |-|-|-|-|
 | A safe setting with trials left beats the recommendation by at most | 0 | the margin | `in_region` |
 | Any setting in the region beats it by at most | twice the noise | that or the margin, whichever is more | `in_region` |
-| Trying a safe setting with trials left could add to the region | nothing | only settings that are within the margin of the recommendation, or worse | any setting that's safe |
+| Trying a safe setting with trials left could add to the region | nothing | only settings that beat the recommendation by no more than the margin | any setting that's safe |
 
 So a margin may miss a way that leads on, through settings that are no better to some that are. In
 every case, `anywhere` bounds what you miss.

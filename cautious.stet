@@ -623,8 +623,8 @@ pub spec fn Explorer.best_score(self, setting: Int) -> Int {
 
 spec fn Explorer.may_try_under(self, setting: Int, rules: Rules) -> Bool {
   @is_known_safe(setting)
-    and not (rules.has_cap and trials_of(@history, setting) >= @problem.trials_per_setting)
-    and not (rules.has_budget and @is_out_of_budget())
+    and (rules is :no_cap_either or trials_of(@history, setting) < @problem.trials_per_setting)
+    and not (rules is :as_stated and @is_out_of_budget())
 }
 
 // A budget can't finish the exploration until there's something to recommend.
@@ -634,13 +634,18 @@ pub spec fn Explorer.is_out_of_budget(self) -> Bool {
 
 spec fn Explorer.may_beat_under(self, setting: Int, rival: Int, rules: Rules) -> Bool {
   gain = gain_of(@problem, @goal_metric, @history, rival, setting)
-  if rules.has_margin and @cutoffs.margin is some(margin) { gain > margin } else { gain > 0 }
+  gain > (@margin_under(rules) else 0)
+}
+
+// These terms name the rules themselves, so that a slip in the columns of Rules can't go unnoticed.
+spec fn Explorer.margin_under(self, rules: Rules) -> i128? {
+  if rules is :as_stated | :no_budget { @cutoffs.margin } else { none }
 }
 
 // Whether a trial of the setting could add the target, whose gain is more than any margin.
 spec fn Explorer.may_aim_at(self, setting: Int, target: Int, rules: Rules) -> Bool {
   may_add(@problem, @history, setting, target)
-    and if rules.has_margin and @cutoffs.margin is not none {
+    and if @margin_under(rules) is not none {
       @best is some(best) and @may_beat_under(target, best, rules)
     }
 }
