@@ -1,7 +1,11 @@
 # Notes
 
 ## Open questions about the spec
-None. The seven earlier ones are settled, and are at the end.
+- May a stepping stone be a setting that has used up its `trials_per_setting`? I took it that it may
+  not, since it's "a trial like any other", and that cap is what bounds the number of trials. So where
+  every way on has been tried, you get a jump. A larger `trials_per_setting` allows more crossings.
+
+The earlier ones are settled, and are at the end.
 
 ## Rules that always hold
 1. I'm only asked to try a setting that I declared safe, or one that comes with an observation of
@@ -13,17 +17,21 @@ None. The seven earlier ones are settled, and are at the end.
 5. I'm told that it's finished exactly when the outlook's state is out of budget, good enough, needs
    a retry or nothing left. With no margin and no budget, that's exactly when no safe trial is left
    that could improve on the recommendation or enlarge the safe region.
-6. If I try what's proposed, exploration ends, and no call panics on the way.
+6. If I try what's proposed, with any strides or none, exploration ends, and no call panics on the way.
 7. If what I stated is true, the recommendation's true outcome is in the range that I'm given.
 8. If what I stated is true, no setting in the safe region beats the recommendation by more than the
    outlook's first gain, and none that's truly within the limits beats it by more than the second.
-9. A margin or budget never weakens safety: rules 1 to 4 hold with any.
+9. A margin, budget or stride never weakens safety: rules 1 to 4 hold with any.
 10. With no margin and no budget, my existing programs build unchanged, and get the same answers as
-    quickly. So `Problem` gains no field and `BadProblem` no case, since I may match on all of them.
+    quickly. So `Problem` and `Proposal` gain no field, and `BadProblem`, `Step` and `Purpose` no
+    case, since I may match on all of them.
+11. A trial that I get with a stride is at most that far from any running setting, unless it's called
+    a jump.
+12. A stepping stone is strictly nearer to the wanted trial than the running setting is.
 
 ## Other rules
 - A limit is on the true outcome, and includes its ends. A reading may pass it by up to the noise.
-- Until a safe setting has been tried, the proposal is the first of `known_safe`, as an improvement.
+- Until a safe setting has been tried, the wanted trial is the first of `known_safe`, as an improvement.
 - Improvements are proposed before expansions. Within each, the best best case goes first.
 - Best cases, worst cases and a recommendation's range come from the readings alone, so those of a
   declared setting can reach past its limit.
@@ -54,6 +62,16 @@ None. The seven earlier ones are settled, and are at the end.
   trials left, and the second leaves out only those that one observation puts wholly beyond a limit.
 - The outlook's state is the first of these under which a trial would be proposed: as stated, with
   no budget, with no margin either, and with no cap on trials per setting either.
+- The running setting is that of the latest accepted observation, even one that wasn't proposed or
+  is outside the safe region. The wanted trial is the one that's proposed with no stride, and it's
+  the one that the outlook shows.
+- A stride is given each time I ask, and asking changes nothing. One below 1 is refused, even if
+  nothing is running yet, or exploration is finished or stopped.
+- If the wanted trial is more than a stride from the running setting, I get a stepping stone: a safe
+  setting with trials left, within the stride, and nearer to the wanted trial. It's the nearest such to
+  the wanted trial, and then the lowest. If there's none, I get the wanted trial, called a jump.
+- A stepping stone needs no gain, even under a margin, and uses a trial of its setting and of the
+  budget. The wanted trial is then worked out afresh, so it may be another, and may still be a jump.
 
 ### Readings of the spec that the owner has settled
 - There can be several metrics, each with its own bounds and limit. The goal names one of them,
@@ -68,3 +86,6 @@ None. The seven earlier ones are settled, and are at the end.
 - If one observation disproves a setting that was declared safe, exploration stops, and the pair
   that's reported is that observation and that setting.
 - Nothing is recommended after a contradiction.
+- The languages to support are Stet and Python.
+- Rule 10 allows for a slightly slower replay, and for an importer's own proof about the finish
+  having to exclude cutoffs.
