@@ -317,3 +317,21 @@ pub spec fn may_add(problem: Problem, history: [Observation], setting: Int, targ
 pub spec fn ranks_first(setting: Int, score: Int, other: Int, other_score: Int) -> Bool {
   score > other_score or (score == other_score and setting <= other)
 }
+
+// Whether a setting is within a stride of the running one, and nearer than it to the wanted one.
+pub spec fn is_on_the_way(
+  distances: Distances,
+  setting: Int,
+  running: Int,
+  wanted: Int,
+  stride: Int,
+) -> Bool {
+  distance_of(distances, running, setting) <= stride
+    and distance_of(distances, setting, wanted) < distance_of(distances, running, wanted)
+}
+
+// Whether a setting is nearer to the wanted one than the other is, or as near and no higher.
+pub spec fn gets_nearest(distances: Distances, setting: Int, other: Int, wanted: Int) -> Bool {
+  left = distance_of(distances, setting, wanted)
+  ranks_first(setting, -left, other, -distance_of(distances, other, wanted))
+}
