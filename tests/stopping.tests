@@ -4,23 +4,7 @@ import cautious {
   BadCutoffs, Cutoffs, Explorer, Gain, Metric, Observation, Outlook, Problem, Proposal, Purpose,
   State,
 }
-
-// Settings that are 10 apart, of which the first is declared safe. The goal is to maximize heat.
-fn tens(count: Size, noise: Int, slope: Int) -> Problem {
-  Problem {
-    distances: :points(List.filled_by(count, setting => [10 * setting])),
-    known_safe: [0],
-    metrics: [Metric { name: "heat", noise, slope, limit: :at_most(100) }],
-    goal: :maximize("heat"),
-  }
-}
-
-// README.md's example. Setting 2 has a power of 20, and so on.
-fn heater(cutoffs: Cutoffs) -> Explorer {
-  Explorer.with_cutoffs(tens(6, noise: 1, slope: 3), cutoffs)
-}
-
-fn heat_at(setting: Int) -> List<Int> { [20 + 20 * setting] }
+import ./examples { finishes_with, heat_at, heater, improvement, outlook_of, state, tens }
 
 // Makes every trial that's proposed, and returns them.
 fn explore(edit explorer: Explorer) -> List<(Int, Purpose)> {
@@ -33,12 +17,6 @@ fn explore(edit explorer: Explorer) -> List<(Int, Purpose)> {
   trials
 }
 
-fn finishes_with(explorer: Explorer, setting: Int) -> Bool {
-  explorer.next() is :finished(best) and best.setting == setting
-}
-
-fn outlook_of(explorer: Explorer) -> Outlook { explorer.outlook() else panic("there's no outlook") }
-
 // The largest gains, in the region and anywhere.
 fn gains(explorer: Explorer) -> (Gain, Gain) {
   outlook = outlook_of(explorer)
@@ -46,14 +24,6 @@ fn gains(explorer: Explorer) -> (Gain, Gain) {
 }
 
 fn gain(amount: i128, at: Int) -> Gain { Gain { amount, setting: at } }
-
-fn state(explorer: Explorer) -> State { outlook_of(explorer).state }
-
-// A trial of the heater that could be an improvement.
-fn improvement(setting: Int, voucher: Int) -> Proposal {
-  seen = Observation { setting: voucher, readings: heat_at(voucher) }
-  Proposal { setting, purpose: :improve, evidence: :vouched_by(seen) }
-}
 
 const no_gain = Gain { amount: 0, setting: none }
 
