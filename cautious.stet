@@ -14,12 +14,13 @@ import ./distances
 import ./gain { gain_over, worth_reaching }
 import ./knowledge { Knowledge, find_best, initial_knowledge, is_best }
 import ./meaning {
-  ceiling, floor, gain_of, is_consistent, is_first_voucher, is_in_region, is_observation,
-  is_ruled_out, is_too_high, is_too_low, limit_of, one_observation_rules_out, shows_unsafe, may_add,
-  ranks_first, trials_of,
+  ceiling, distance_of, floor, gain_of, gets_nearest, is_consistent, is_first_voucher, is_in_region,
+  is_observation, is_on_the_way, is_ruled_out, is_too_high, is_too_low, limit_of,
+  one_observation_rules_out, shows_unsafe, may_add, ranks_first, trials_of,
 }
 import ./metric
 import ./problem
+import ./strides { find_stepping_stone }
 import ./targets {
   Shortlist, advance_targets, is_next_target, is_target, may_reach, next_wanted, unwanted_runs,
 }
@@ -29,6 +30,7 @@ pub type Goal = problem.Goal
 pub type BadProblem = problem.BadProblem
 pub type Cutoffs = cutoffs.Cutoffs
 pub type BadCutoffs = cutoffs.BadCutoffs
+pub type BadStride = strides.BadStride
 pub type Observation = problem.Observation
 pub type Distances = distances.Distances
 pub type BadDistances = distances.BadDistances
@@ -45,6 +47,19 @@ pub type Step =
   | finished(Recommendation)
   // The problem isn't true of this system, so nothing more can be vouched for.
   | stopped(Contradiction)
+
+// What to do next, given a stride. Callers may match on all of Step's cases, so it gains none.
+pub type Move =
+  // The wanted trial, which is within the stride, unless nothing is running yet.
+  | trial(Proposal)
+  | stepping_stone(SteppingStone)
+  // The wanted trial, which is beyond the stride, with no stepping stone on the way.
+  | jump(Proposal)
+  | finished(Recommendation)
+  | stopped(Contradiction)
+
+// A setting that's safe to try, on the way to a trial that's beyond the stride.
+pub data SteppingStone { setting: Int, evidence: Evidence, heading_for: Proposal }
 
 // A setting that's safe to try.
 pub data Proposal { setting: Int, purpose: Purpose, evidence: Evidence }
@@ -267,6 +282,22 @@ export fn Explorer.next(self) -> Step {
   :finished(best)
 }
 
+// What to do next, going at most a stride from the running setting if there's a way to. That's the
+// setting of the latest observation, and the wanted trial is the one that `next` proposes.
+export fn Explorer.next_within(self, stride: Int) -> Move fails BadStride {
+  claim succeeds == (stride >= 1)
+  claim if succeeds {
+    @next() == result.without_stride() and @suits_stride(result, stride)
+  }
+
+  if stride < 1 { fail :below_one(stride) }
+  match @next() {
+    :trial(wanted) => @move_toward(wanted, stride)
+    :finished(best) => :finished(best)
+    :stopped(reason) => :stopped(reason)
+  }
+}
+
 // Of the safe settings that have been tried, the one whose worst case is best. It's none until one
 // has been tried, and after a contradiction.
 export fn Explorer.recommendation(self) -> Recommendation? {
@@ -351,6 +382,23 @@ export fn Explorer.contradiction(self) -> Contradiction? {
 // Everything that was observed, oldest first. To resume after a restart, save these and give them
 // to a new explorer.
 export fn Explorer.observations(self) -> List<Observation> { @history }
+
+fn Explorer.move_toward(self, take wanted: Proposal, stride: Int) -> Move {
+  proved require @permits(wanted)
+
+  claim result.without_stride() == :trial(old wanted) and @suits_stride(result, stride)
+  claim never panics
+
+  running = @history.last()?.setting else return :trial(wanted)
+  if @problem.distances.between(running, wanted.setting) <= stride { return :trial(wanted) }
+
+  // Like any trial, a stepping stone has to be safe and have trials left.
+  candidates = @available(:as_stated)
+  setting = find_stepping_stone(@problem.distances, candidates, running, wanted.setting, stride)
+    else return :jump(wanted)
+  evidence = @evidence(setting) else panic("only safe settings are candidates")
+  :stepping_stone(SteppingStone { setting, evidence, heading_for: wanted })
+}
 
 fn Explorer.state(self, best: Recommendation) -> State {
   proved require @recommends(best)
@@ -475,11 +523,9 @@ fn Explorer.most_promising(self, candidates: [Int]) -> Int? {
 
 // The safe settings that have trials left.
 fn Explorer.available(self, rules: Rules) -> List<Int> {
-  proved require @best is not none
-
   claim every other: Int { result.has(other) == @may_try_under(other, rules) }
 
-  if rules.has_budget and @trials_left() == 0 { return [] }
+  if rules.has_budget and @best is not none and @trials_left() == 0 { return [] }
   if not rules.has_cap { return @safe_settings() }
   @safe_settings().filter(setting => @settings[setting].trials < @problem.trials_per_setting)
 }
@@ -820,4 +866,41 @@ pub spec fn Explorer.leads_improvements(self, setting: Int, best: Int) -> Bool {
 
 pub spec fn Explorer.leads_expansions(self, setting: Int) -> Bool {
   @leads_expansions_under(setting, :as_stated)
+}
+
+// The terms for asking with a stride.
+
+// The answer that a move stands in for.
+pub spec fn Move.without_stride(self) -> Step {
+  match self {
+    :trial(wanted) | :jump(wanted) => :trial(wanted)
+    :stepping_stone(stone) => :trial(stone.heading_for)
+    :finished(best) => :finished(best)
+    :stopped(reason) => :stopped(reason)
+  }
+}
+
+// Whether this is the way to go toward the move's wanted trial.
+pub spec fn Explorer.suits_stride(self, move: Move, stride: Int) -> Bool {
+  :trial(wanted) = move.without_stride() else return true
+  running = @history.last()?.setting else return move is :trial(_)
+  is_near = distance_of(@problem.distances, running, wanted.setting) <= stride
+  if is_near { return move is :trial(_) }
+
+  :stepping_stone(stone) = move
+    else return move is :jump(_) and every other in 0..@settings.size {
+      not @may_step_on(other, running, wanted.setting, stride)
+    }
+
+  @supports(stone.evidence, stone.setting)
+    and @may_step_on(stone.setting, running, wanted.setting, stride)
+    and every other in 0..@settings.size {
+      if @may_step_on(other, running, wanted.setting, stride) {
+        gets_nearest(@problem.distances, stone.setting, other, wanted.setting)
+      }
+    }
+}
+
+spec fn Explorer.may_step_on(self, setting: Int, running: Int, wanted: Int, stride: Int) -> Bool {
+  @may_try(setting) and is_on_the_way(@problem.distances, setting, running, wanted, stride)
 }

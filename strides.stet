@@ -3,6 +3,17 @@
 import ./distances { Distances }
 import ./meaning { distance_of, gets_nearest, is_on_the_way, is_well_formed, rows_of }
 
+// Why a stride was refused.
+pub type BadStride = | below_one(stride: Int)
+
+pub BadStride is Shown {
+  fn text(self) -> Text {
+    match self {
+      :below_one(stride) => "the stride has to be at least 1, but is {stride}"
+    }
+  }
+}
+
 // Of the candidates that are within a stride of the running setting, and nearer than it to the
 // wanted one, the nearest to the wanted one, or the lowest of those that tie.
 pub fn find_stepping_stone(
