@@ -1,6 +1,6 @@
 // What the worked examples share.
 
-import cautious { Cutoffs, Explorer, Metric, Observation, Outlook, Problem, Proposal, State }
+import cautious { Cutoffs, Explorer, Metric, Move, Observation, Outlook, Problem, Proposal, State }
 
 // Settings that are 10 apart, of which the first is declared safe. The goal is to maximize heat.
 pub fn tens(count: Size, noise: Int, slope: Int) -> Problem {
@@ -33,4 +33,12 @@ pub fn state(explorer: Explorer) -> State { outlook_of(explorer).state }
 pub fn improvement(setting: Int, voucher: Int) -> Proposal {
   seen = Observation { setting: voucher, readings: heat_at(voucher) }
   Proposal { setting, purpose: :improve, evidence: :vouched_by(seen) }
+}
+
+pub fn setting_to_try(move: Move) -> Int? {
+  match move {
+    :trial(wanted) | :jump(wanted) => wanted.setting
+    :stepping_stone(stone) => stone.setting
+    :finished(_) | :stopped(_) => none
+  }
 }

@@ -2,6 +2,7 @@
 
 import cautious { Cutoffs, Explorer, Observation }
 import random { Rng }
+import ./examples { setting_to_try }
 import ./model { Model }
 import ./world { World }
 
@@ -56,6 +57,34 @@ test "whatever the cutoffs, a system is never harmed, and nothing beats the outl
   expect explorer.next() is :finished(best) and world.is_safe(best.setting)
 }
 
+test "whatever the strides, a system is never harmed or jolted without warning, and the trials end" {
+  var rng = random.new(each(0..500))
+  world = World.new(edit rng)
+  model = Model { problem: world.problem }
+  var explorer = Explorer.with_cutoffs(world.problem, random_cutoffs(edit rng))
+
+  // It may start out on any setting, even an unsafe one.
+  var running = rng.below(model.settings().size)
+  loop {
+    explorer.observe(running, world.measure(edit rng, running))
+    stride = rng.between(1, 4)
+    move = explorer.next_within(stride)
+    setting = setting_to_try(move) else break
+    expect world.is_safe(setting)
+    expect explorer.observations().count(seen => seen.setting == setting)
+      < world.problem.trials_per_setting
+    expect (move is :jump(_)) == (model.distance(running, setting) > stride)
+    if move is :stepping_stone(stone) {
+      wanted = stone.heading_for.setting
+      expect model.distance(setting, wanted) < model.distance(running, wanted)
+    }
+
+    running = setting
+  }
+
+  expect explorer.next() is :finished(best) and world.is_safe(best.setting)
+}
+
 test "every answer matches the model, with stray trials and readings that break the bounds" {
   has_cutoffs = each(false, true)
   var kinds = Set<Text>()
@@ -76,6 +105,7 @@ test "every answer matches the model, with stray trials and readings that break 
       explorer.observe(setting, readings)
       model.history.push(Observation { setting, readings })
       kinds.add(compare(explorer, model))
+      for stride in [1, 2, 4] { kinds.add(compare_within(explorer, model, stride)) }
     }
   }
 
@@ -83,6 +113,7 @@ test "every answer matches the model, with stray trials and readings that break 
   expected.extend([
     "expand", "improve", "needs a retry", "not safe", "nothing left", "start", "too steep",
   ])
+  expected.extend(["jump", "stepping stone", "as without a stride"])
   if has_cutoffs { expected.extend(["good enough", "out of budget"]) }
   expect kinds == expected
 }
@@ -121,5 +152,20 @@ fn compare(explorer: Explorer, model: Model) -> Text {
     :good_enough(_) => "good enough"
     :needs_retry(_) => "needs a retry"
     :nothing_left => "nothing left"
+  }
+}
+
+// Does the same for asking with a stride.
+fn compare_within(explorer: Explorer, model: Model, stride: Int) -> Text {
+  move = explorer.next_within(stride)
+  match model.contradiction() {
+    some(reason) => expect move == :stopped(reason)
+    none => expect move == model.next_within(stride)
+  }
+
+  match move {
+    :jump(_) => "jump"
+    :stepping_stone(_) => "stepping stone"
+    :trial(_) | :finished(_) | :stopped(_) => "as without a stride"
   }
 }

@@ -41,6 +41,8 @@ test "the largest and smallest numbers overflow nothing" {
     explorer.observe(rng.below(3), [pick(edit rng, outcomes)])
     expect (explorer.next() is :stopped(_)) == explorer.safe_settings().is_empty()
     expect (explorer.outlook() is none) == (explorer.recommendation() is none)
+    expect explorer.next_within(most) is not :stepping_stone(_) | :jump(_)
+    if explorer.next_within(most - 1) is :stepping_stone(stone) { expect stone.setting == 1 }
   }
 }
 

@@ -2,8 +2,8 @@
 // keeps no summaries, and finds what's possible by trying every number.
 
 import cautious {
-  Contradiction, Cutoffs, Evidence, Gain, Interval, Limit, Observation, Outlook, Problem, Proposal,
-  Purpose, Recommendation, State, Step,
+  Contradiction, Cutoffs, Evidence, Gain, Interval, Limit, Move, Observation, Outlook, Problem,
+  Proposal, Purpose, Recommendation, State, Step, SteppingStone,
 }
 
 pub data Model { problem: Problem, cutoffs: Cutoffs = Cutoffs {}, history: List<Observation> = [] }
@@ -41,12 +41,16 @@ pub fn Model.goal(self) -> (Int, Int) {
   }
 }
 
-// How much a metric's true outcome can differ between two settings.
-pub fn Model.change(self, metric: Int, a: Int, b: Int) -> Int {
-  @problem.metrics[metric].slope * match @problem.distances {
+pub fn Model.distance(self, a: Int, b: Int) -> Int {
+  match @problem.distances {
     :matrix(rows) => rows[a][b]
     :points(at) => numbers(0, at[a].size).sum(axis => (at[a][axis] - at[b][axis]).abs())
   }
+}
+
+// How much a metric's true outcome can differ between two settings.
+pub fn Model.change(self, metric: Int, a: Int, b: Int) -> Int {
+  @problem.metrics[metric].slope * @distance(a, b)
 }
 
 fn Model.noise(self, metric: Int) -> Int { @problem.metrics[metric].noise }
@@ -202,6 +206,30 @@ pub fn Model.next(self) -> Step {
   expansions = @available().filter(other => @target(other, best.setting) is not none)
   setting = @most_promising(expansions) else return :finished(best)
   @trial(setting, :expand(@target(setting, best.setting) else panic("no target")))
+}
+
+pub fn Model.next_within(self, stride: Int) -> Move {
+  wanted = match @next() {
+    :trial(proposal) => proposal
+    :finished(best) => return :finished(best)
+    :stopped(reason) => return :stopped(reason)
+  }
+
+  if @history.is_empty() { return :trial(wanted) }
+  running = @history[@history.size - 1].setting
+  whole_way = @distance(running, wanted.setting)
+  if whole_way <= stride { return :trial(wanted) }
+
+  for left in 0..whole_way {
+    for setting in @available() {
+      if @distance(setting, wanted.setting) == left and @distance(running, setting) <= stride {
+        evidence = @evidence(setting) else panic("not safe")
+        return :stepping_stone(SteppingStone { setting, evidence, heading_for: wanted })
+      }
+    }
+  }
+
+  :jump(wanted)
 }
 
 fn Model.is_ruled_out(self, setting: Int) -> Bool {

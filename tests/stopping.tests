@@ -1,8 +1,7 @@
 // Worked examples of finishing early, and of the outlook.
 
 import cautious {
-  BadCutoffs, Cutoffs, Explorer, Gain, Metric, Observation, Outlook, Problem, Proposal, Purpose,
-  State,
+  BadCutoffs, Cutoffs, Explorer, Gain, Metric, Outlook, Problem, Proposal, Purpose, State,
 }
 import ./examples { finishes_with, heat_at, heater, improvement, outlook_of, state, tens }
 

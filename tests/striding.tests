@@ -1,7 +1,7 @@
 // Worked examples of asking with a stride.
 
 import cautious { BadStride, Cutoffs, Explorer, Metric, Move, Observation, Problem, SteppingStone }
-import ./examples { finishes_with, heat_at, heater, improvement, state, tens }
+import ./examples { finishes_with, heat_at, heater, improvement, setting_to_try, state, tens }
 
 fn describe(move: Move) -> Text {
   match move {
@@ -21,14 +21,6 @@ fn explore(edit explorer: Explorer, stride: Int) -> Text {
     answers.push(describe(move))
     setting = setting_to_try(move) else return answers.join(", ")
     explorer.observe(setting, heat_at(setting))
-  }
-}
-
-fn setting_to_try(move: Move) -> Int? {
-  match move {
-    :trial(wanted) | :jump(wanted) => wanted.setting
-    :stepping_stone(stone) => stone.setting
-    :finished(_) | :stopped(_) => none
   }
 }
 
