@@ -1,9 +1,9 @@
 // What's proved of a whole exploration, and of the real system. This file is only here for its
 // proofs. `truth` has each metric's true outcome at each setting.
 
-part proofs/ending, proofs/explanation, proofs/outlook
+part proofs/ending, proofs/explanation, proofs/outlook, proofs/striding
 
-import ./cautious { BadObservation, Contradiction, Explorer, Recommendation }
+import ./cautious { BadObservation, BadStride, Contradiction, Explorer, Move, Recommendation }
 import ./meaning {
   ceiling, change, disagree, distance_of, floor, gain_of, highest, is_consistent, is_in_region,
   is_ruled_out, is_setting, is_too_high, is_too_low, item, limit_of, lowest, may_add, may_clear,

@@ -5,7 +5,10 @@ part of proved
 // Nothing provides this, so the proof holds for any answers at all.
 pub port LiveSystem {
   measure(setting: Int, metric: Int) -> Int
+  stride() -> Stride
 }
+
+pub type Stride = Int where it >= 1
 
 // The loop that a user writes, starting from any explorer.
 pub fn explore_to_the_end(edit explorer: Explorer) fails BadObservation {
@@ -33,6 +36,31 @@ pub fn explore_to_the_end(edit explorer: Explorer) fails BadObservation {
     })
 
     explorer.observe(proposal.setting, readings)
+  }
+}
+
+// The same with a stride, which may differ each time.
+pub fn stride_to_the_end(edit explorer: Explorer) fails BadObservation | BadStride {
+  spec stated = old explorer.problem
+  spec start = (old explorer).observations()
+
+  claim terminates
+  claim succeeds and explorer.next() is not :trial(_)
+  claim explorer.observations().size - start.size
+    <= rows_of(stated.distances).size * stated.trials_per_setting
+
+  while setting_of(explorer.next_within(LiveSystem.stride())) is some(setting) {
+    invariant explorer.observations().size + trials_left(stated, explorer.observations())
+      == start.size + trials_left(stated, start)
+    decreases trials_left(stated, explorer.observations())
+
+    var readings = List<Int>()
+    for metric in 0..explorer.problem.metrics.size {
+      readings.push(LiveSystem.measure(setting, metric))
+    }
+
+    proof a_trial_is_used_up(stated, explorer.observations(), Observation { setting, readings })
+    explorer.observe(setting, readings)
   }
 }
 
