@@ -10,3 +10,4 @@ printed=$(PYTHONPATH="$scratch/site-packages" python3 -B hosts/example.py)
 echo "$printed"
 test "$printed" = "use 30, for 79 to 81"
 PYTHONPATH="$scratch/site-packages" python3 -B hosts/outlook.py
+PYTHONPATH="$scratch/site-packages" python3 -B hosts/strides.py

@@ -29,7 +29,7 @@ cat > src/main.stet <<'END'
 must only panic explicitly
 must terminate
 
-import local/cautious { BadProblem, Cutoffs, Explorer, Metric, Problem }
+import local/cautious { BadProblem, Cutoffs, Explorer, Metric, Problem, Proposal, Step }
 
 pub proof fn proposals_are_called_safe(explorer: Explorer) {
   claim if explorer.next() returns step and step is :trial(proposal) {
@@ -57,7 +57,24 @@ pub fn look_ahead(take problem: Problem, cutoffs: Cutoffs, readings: [Int]) -> T
   "{outlook.anywhere.amount} to gain"
 }
 
-// These two stop building if BadProblem gains a case, or Problem a field.
+pub fn is_jump(explorer: Explorer, stride: Int) -> Bool {
+  claim never panics
+
+  move = explorer.next_within(stride) catch :below_one(_) { return false }
+  move is :jump(_)
+}
+
+// These three stop building if a type that they match on gains a case or a field.
+pub fn is_expansion(step: Step) -> Bool {
+  match step {
+    :trial(Proposal { setting: _, purpose, evidence: _ }) => match purpose {
+      :expand(_) => true
+      :improve => false
+    }
+    :finished(_) | :stopped(_) => false
+  }
+}
+
 pub fn is_about_a_metric(reason: BadProblem) -> Bool {
   match reason {
     :negative_bound(_) | :empty_limit(_) | :repeated_metric(_) | :unknown_goal(_) => true
