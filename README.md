@@ -49,6 +49,7 @@ Python, whose wheel is built by `stet build --lib python cautious.stet -o dist/p
 | Call | What it gives |
 |-|-|
 | `next()` | A `:trial`, with its `setting`, `purpose` (`:improve` or `:expand(target)`) and `evidence` (`:declared` or `:vouched_by(observation)`). Or `:finished` with the recommendation, or `:stopped` with the pair that conflict. |
+| `next_within(stride)` | The same, but it gets to a far trial by stepping stones (below). |
 | `observe(setting, readings)` | Records a trial, with the readings in the order of `metrics`. It needn't have been proposed. |
 | `recommendation()` | The best so far: the tried, safe setting whose worst case is best, and the range of its true outcome. |
 | `outlook()` | What you'd give up by stopping now (below). |
@@ -137,8 +138,62 @@ every case, `anywhere` bounds what you miss.
 With a margin, exploring 10,000 settings took from under a second to 8 s, when every one was
 tried. An outlook costs a few times as much as `next()`.
 
+## Getting to a far trial gently
+A big change can jolt a live system. Ask with `next_within(stride)` in place of `next()`, and a trial
+is at most that distance from the *running* setting, unless it's called a jump. The running setting is
+that of your latest accepted observation. hosts/strides.py does this from Python.
+
+```stet
+import local/cautious { Explorer, Metric, Problem }
+
+const powers = [0, 10, 20, 30, 40, 50]
+
+fn main() {
+  var explorer = Explorer.new(Problem {
+    distances: :points(powers.map(power => [power])),
+    known_safe: [0],
+    metrics: [Metric { name: "heat", noise: 1, slope: 3, limit: :at_most(100) }],
+    goal: :maximize("heat"),
+  })
+
+  // This prints "try 0", "try 10 on the way to 20", "try 20", "try 30" and "use 30".
+  loop {
+    (setting, remark) = match explorer.next_within(10) {
+      :trial(wanted) => (wanted.setting, "")
+      :stepping_stone(stone) => (stone.setting, " on the way to {powers[stone.heading_for.setting]}")
+      :jump(wanted) => (wanted.setting, " at a quiet moment")
+      :finished(best) => return Console.print("use {powers[best.setting]}")
+      :stopped(contradiction) => return Console.print("stopped: {contradiction}")
+    }
+
+    Console.print("try {powers[setting]}{remark}")
+    explorer.observe(setting, [20 + 2 * powers[setting]])
+  }
+}
+```
+
+The *wanted* trial is the one that `next()` proposes, and the outlook still shows it.
+
+| A `Move` | When you get it |
+|-|-|
+| `:trial(wanted)` | The wanted trial is within the stride, or nothing is running yet. |
+| `:stepping_stone(stone)` | It's further, and some safe setting with trials left is within the stride, and nearer to it than the running setting is. You get the nearest such to the wanted trial, and then the lowest, with its `setting`, its `evidence` and the trial that it's `heading_for`. |
+| `:jump(wanted)` | It's further, and there's no such setting. |
+| `:finished`, `:stopped` | Whenever `next()` gives them. |
+
+The stride can differ each time, and asking changes nothing. One below 1 always fails with a
+`BadStride`. Asking costs a little more than `next()`: exploring 10,000 settings took 1 to 7 s.
+
+A stepping stone needn't offer any gain, even under a margin. Otherwise it's a trial like any other,
+and uses the budget. Once you report it, the wanted trial is worked out afresh, and may be another.
+
+**A setting that has used up its trials is no stepping stone,** so crossing ground that you've covered
+can take a jump. A longer stride or a larger `trials_per_setting` helps. One 30 by 30 grid took 180
+trials with no stride. With a stride of 3 it took 372, of which 20 were jumps, or with three trials per
+setting 701, of which one was.
+
 ## What's proved
-For any problem, any cutoffs and any readings:
+For any problem, any cutoffs, any strides and any readings:
 - No call panics or hangs, even on the largest numbers.
 - A problem is accepted exactly when it's valid. Its distances have to fit in 64 bits, and be 0 from
   a setting to itself, never negative, symmetric and free of shortcuts. Its declared settings have to
@@ -157,13 +212,17 @@ For any problem, any cutoffs and any readings:
 - No contradiction is missed. Until it stops, some true outcomes fit all that you stated and saw.
 - The recommendation was tried and is in the safe region, and no other such setting has a better
   worst case.
-- Until there's a recommendation, the proposal is the first of `known_safe`. After that, improvements
+- Until there's a recommendation, `next()` proposes the first of `known_safe`. After that, improvements
   are proposed before expansions, and the best best case goes first. Ties go to the lowest setting,
   and an expansion's target is the lowest that it may add. With a margin, only improvements and
   targets whose gain is more than it count.
 - There's an outlook exactly when there's a recommendation. Its gains, their settings, its counts
   and its state are as described above, and each trial that it holds is the one that would be
   proposed. It's finished exactly when there's an outlook whose state isn't `:exploring`.
+- A stride is accepted exactly when it's 1 or more. A trial that you get with one is called a jump
+  exactly when it's further than that from the running setting.
+- A stepping stone is strictly nearer to the wanted trial than the running setting is. Each move is
+  the one in the table above, so you never get a jump where a stepping stone would do.
 
 And if your slopes, noise and declared settings are true of the system (proved.stet):
 - No setting that's proposed, recommended, called safe or held by an outlook has a true outcome beyond a limit.
@@ -176,17 +235,17 @@ And if your slopes, noise and declared settings are true of the system (proved.s
   might, with a luckier reading.
 - At such a finish, no setting in the safe region beats the recommendation by more than twice the
   noise. There may be a better one that the region never reached.
-- At any other finish, what the table above says.
+- At any other finish, what the table of finishes above says.
 
 The proofs take true outcomes to be integers. They don't cover running out of memory, how long a call
 takes, or the passing of values to and from Python. No rule rests on a check at run time.
 
 ## What's only tested
-- That no trial is wasted: an improvement really could be better, and some possible reading would
+- That no wanted trial is wasted: an improvement really could be better, and some possible reading would
   vouch for an expansion's target. The proofs only show that each passes a rule in meaning.stet. The
   tests compare every answer with a model that tries every number.
 - Which metric and which declaration a contradiction names, if several would do.
-- The reason that's given for refusing a problem, cutoffs or an observation.
+- The reason that's given for refusing a problem, cutoffs, a stride or an observation.
 - Calls from Python, by running the programs in hosts/.
 - That a program which imports the package can be released, and can only make the calls above.
 - That a large problem is quick when few of its settings are outside the safe region, and that

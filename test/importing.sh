@@ -24,6 +24,14 @@ stet release
 test "$(out/main)" = "at most 41 to gain
 you could still try 30"
 
+example 3 > src/main.stet
+stet release
+test "$(out/main)" = "try 0
+try 10 on the way to 20
+try 20
+try 30
+use 30"
+
 # So can a program that makes every call, on any problem, and rests its own proofs on ours.
 cat > src/main.stet <<'END'
 must only panic explicitly
