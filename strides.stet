@@ -41,6 +41,8 @@ pub fn find_stepping_stone(
   var nearest: Int? = none, least_left = distances.between(running, wanted)
   for at, setting in candidates {
     invariant least_left == distance_of(distances, nearest else running, wanted)
+
+    // This is the nearest of the candidates that have been looked at.
     invariant every other in candidates[..at] {
       if is_on_the_way(distances, other, running, wanted, stride) {
         nearest is some(stone) and gets_nearest(distances, stone, other, wanted)

@@ -31,8 +31,6 @@ pub proof fn no_move_breaches_a_limit(explorer: Explorer, truth: [List<Int>], st
 
   prove every setting in 0..rows_of(explorer.problem.distances).size {
     if explorer.is_known_safe(setting) { is_safe(explorer.problem, truth, setting) }
-  } by {
-    region_is_safe(explorer.problem, explorer.observations(), truth, setting)
   }
 }
 
