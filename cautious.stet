@@ -525,6 +525,7 @@ fn Explorer.most_promising(self, candidates: [Int]) -> Int? {
 fn Explorer.available(self, rules: Rules) -> List<Int> {
   claim every other: Int { result.has(other) == @may_try_under(other, rules) }
 
+  // A budget only counts once there's a recommendation, and a stepping stone may come before that.
   if rules.has_budget and @best is not none and @trials_left() == 0 { return [] }
   if not rules.has_cap { return @safe_settings() }
   @safe_settings().filter(setting => @settings[setting].trials < @problem.trials_per_setting)
