@@ -24,9 +24,9 @@ stet release
 test "$(out/main)" = "at most 41 to gain
 you could still try 30"
 
+# To save time, this one is only run. The next program's release covers asking with a stride.
 example 3 > src/main.stet
-stet release
-test "$(out/main)" = "try 0
+test "$(stet run)" = "try 0
 try 10 on the way to 20
 try 20
 try 30
