@@ -194,48 +194,56 @@ setting 701, of which one was.
 
 ## What's proved
 For any problem, any cutoffs, any strides and any readings:
-- No call panics or hangs, even on the largest numbers.
-- A problem is accepted exactly when it's valid. Its distances have to fit in 64 bits, and be 0 from
-  a setting to itself, never negative, symmetric and free of shortcuts. Its declared settings have to
-  exist, and its goal has to name a metric. Each metric needs a name of its own, a limit that allows
-  some outcome, and a noise and slope of 0 or more. There has to be a declared setting, and at least
-  one trial per setting. A margin can't be negative, and a budget has to be at least 1.
-- An observation is accepted exactly when its setting exists and it has a reading for each metric.
+- No call panics or runs forever, even on the largest numbers.
+- A problem and its cutoffs are accepted exactly when all of these hold:
+  - A matrix is square and symmetric, is 0 from a setting to itself, is never negative, and obeys the
+    triangle inequality. Points all have the same axes, and the distance across the box that holds
+    them fits in 64 bits.
+  - There's at least one declared setting, and each one exists.
+  - Each metric has a name of its own, a limit that allows some outcome, and a noise and slope of 0 or
+    more. The goal names one of them.
+  - `trials_per_setting` and any budget are 1 or more, and any margin is 0 or more.
+- An observation is accepted exactly when its setting exists and it has one reading for each metric.
   One that's refused changes nothing.
 - If you try what's proposed and report it, exploration ends within `trials_per_setting` times as
-  many trials as there are settings. Once a budget is used up, a trial is proposed only while there's
-  no recommendation.
-- Each proposal was declared safe, or comes with the first of your observations that vouches for it.
+  many trials as there are settings. Once a budget is used up, a trial is proposed only if no safe
+  setting has been tried yet.
+- Each proposal or stepping stone was declared safe, or comes with the first of your observations that
+  vouches for it.
 - Exploration stops exactly when two observations conflict, or one puts a declared setting beyond a
   limit, and no later observation undoes the stop. The pair that's reported is the first observation
   to conflict, with the oldest one that it conflicts with, or else with a declaration.
-- No contradiction is missed. Until it stops, some true outcomes fit all that you stated and saw.
+- Until it stops, all that you stated and saw could be true together. That doesn't show that it is
+  true: a wrong bound goes unnoticed until your readings contradict it.
 - The recommendation was tried and is in the safe region, and no other such setting has a better
   worst case.
-- Until there's a recommendation, `next()` proposes the first of `known_safe`. After that, improvements
-  are proposed before expansions, and the best best case goes first. Ties go to the lowest setting,
-  and an expansion's target is the lowest that it may add. With a margin, only improvements and
-  targets whose gain is more than it count.
-- There's an outlook exactly when there's a recommendation. Its gains, their settings, its counts
-  and its state are as described above, and each trial that it holds is the one that would be
-  proposed. It's finished exactly when there's an outlook whose state isn't `:exploring`.
+- Unless it's stopped, `next()` proposes the first of `known_safe` until a safe setting has been tried.
+  After that, improvements come before expansions, and within each, the setting whose best case is
+  best goes first. Ties go to the lowest setting, and an expansion's target is the lowest that it may
+  add. With a margin, only improvements and targets whose gain is more than it count.
+- There's an outlook exactly when there's a recommendation, and it holds what the `Outlook` table
+  says. Exploration is finished exactly when there's an outlook whose state isn't `:exploring`.
 - A stride is accepted exactly when it's 1 or more. A trial that you get with one is called a jump
-  exactly when it's further than that from the running setting.
-- A stepping stone is strictly nearer to the wanted trial than the running setting is. Each move is
-  the one in the table above, so you never get a jump where a stepping stone would do.
+  exactly when it's further than that from the running setting. This leaves out the first trial, when
+  nothing is running yet, and the recommendation, which may be any distance from your last trial.
+- A stepping stone is strictly nearer to the wanted trial than the running setting is, and is the one
+  that the `Move` table describes. You get a jump only when no safe setting with trials left would do
+  as a stone. That looks just one move ahead, so another route might have needed fewer jumps.
 
-And if your slopes, noise and declared settings are true of the system (proved.stet):
-- No setting that's proposed, recommended, called safe or held by an outlook has a true outcome beyond a limit.
+The rest (proved.stet) holds only if your slopes, noise and declared settings are true of the system,
+and **each setting's true outcome stays the same throughout.** So count any drift over time as noise.
+- No setting that's proposed, recommended or called safe has a true outcome beyond a limit. That
+  includes stepping stones, jumps and the trial in an outlook's `state`. **The setting that an outlook
+  names in `anywhere` may be unsafe.**
 - Exploration is never stopped.
 - A recommendation's range holds its true outcome, and is no wider than twice the noise.
 - No setting in the safe region beats the recommendation by more than the outlook's `in_region`, and
   none that's truly within the limits beats it by more than `anywhere`.
-- At a finish with no margin and no budget used up, no safe setting with trials left is better than
-  the recommendation, and trying one wouldn't enlarge the region. One that has used up its trials
-  might, with a luckier reading.
-- At such a finish, no setting in the safe region beats the recommendation by more than twice the
-  noise. There may be a better one that the region never reached.
-- At any other finish, what the table of finishes above says.
+- Each finish keeps the promises in the "At the finish" table. With no margin and no budget, those are:
+  - No safe setting with trials left is better than the recommendation, and trying one wouldn't
+    enlarge the region. Retrying one that has used up its trials might, with a luckier reading.
+  - No setting in the safe region beats the recommendation by more than twice the noise. There may be
+    a better one that the region never reached.
 
 The proofs take true outcomes to be integers. They don't cover running out of memory, how long a call
 takes, or the passing of values to and from Python. No rule rests on a check at run time.
@@ -248,5 +256,5 @@ takes, or the passing of values to and from Python. No rule rests on a check at 
 - The reason that's given for refusing a problem, cutoffs, a stride or an observation.
 - Calls from Python, by running the programs in hosts/.
 - That a program which imports the package can be released, and can only make the calls above.
-- That a large problem is quick when few of its settings are outside the safe region, and that
-  10,000 settings are explored quickly with a margin.
+- That a large problem with no margin is quick when few of its settings are outside the safe region,
+  and that 10,000 settings are explored quickly with a margin.
