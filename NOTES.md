@@ -28,6 +28,7 @@ The earlier ones are settled, and are at the end.
 11. A trial that I get with a stride is at most that far from any running setting, unless it's called
     a jump.
 12. A stepping stone is strictly nearer to the wanted trial than the running setting is.
+13. For any one problem, the time to report or replay a history grows no faster than its length.
 
 ## Other rules
 - A limit is on the true outcome, and includes its ends. A reading may pass it by up to the noise.

@@ -69,6 +69,9 @@ safe, exploring 10,000 settings took about a second in all, 100,000 took 30 s, a
 200,000 took 40 s. With all of them safe, a million took 7 s. Checking a matrix takes cubic time,
 about 2 s for 2,000 settings, so give a large set as points.
 
+A long history doesn't slow a trial down: with six settings, 259,200 reports took 0.1 s in all. The
+whole of it is read only by `observations()`, and by the one `observe` that finds a contradiction.
+
 Stet refuses these calls in a file that says `must not panic`. Write `must only panic explicitly`
 there, and `claim never panics` in the function that makes them, as test/importing.sh does.
 
@@ -258,3 +261,4 @@ takes, or the passing of values to and from Python. No rule rests on a check at 
 - That a program which imports the package can be released, and can only make the calls above.
 - That a large problem with no margin is quick when few of its settings are outside the safe region,
   and that 10,000 settings are explored quickly with a margin.
+- That reporting and asking take no longer as the history grows.

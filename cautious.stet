@@ -224,7 +224,7 @@ export fn Explorer.observe(edit self, setting: Int, readings: [Int]) fails BadOb
 
   observation = Observation { setting, readings }
   if @stopped_by is none {
-    @stopped_by = contradiction.find(@problem, @history, observation)
+    @stopped_by = contradiction.find(@problem, @history, @settings[setting], observation)
   }
 
   @history.push(observation)

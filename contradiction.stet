@@ -1,7 +1,9 @@
 // Finds observations that can't be true if the problem is.
 
+import ./knowledge { Knowledge }
 import ./meaning {
-  agree, disagree, fits, is_consistent, is_observation, is_setting, is_well_formed, shows_unsafe,
+  agree, disagree, fits, is_consistent, is_observation, is_setting, is_well_formed,
+  one_observation_disagrees, shows_unsafe,
 }
 import ./problem { Observation, Problem }
 
@@ -24,20 +26,36 @@ pub Contradiction is Shown {
 }
 
 // What a new observation contradicts: the oldest observation that it can, or else a declaration.
-pub fn find(problem: Problem, history: [Observation], later: Observation) -> Contradiction? {
+// `known` is what the history says about that observation's setting.
+pub fn find(
+  problem: Problem,
+  history: [Observation],
+  known: Knowledge,
+  later: Observation,
+) -> Contradiction? {
   proved require is_well_formed(problem.distances)
   proved require every seen in history { is_observation(problem, seen) }
   proved require is_observation(problem, later)
+  proved require known.has_results_of(problem, later.setting, history)
   proved require every declared in problem.known_safe { is_setting(problem, declared) }
 
   claim (result is none) == fits(problem, history, later)
   claim if result is some(found) { found.is_real(problem, history + [later]) }
   claim if result is some(found) { found.is_oldest_for(problem, history, later) }
 
-  for earlier in history {
-    if too_steep_metric(problem, earlier, later) is some(at) {
-      return :too_steep(problem.metrics[at].name, earlier, later)
+  // The history is only read to name a conflict, which happens once in an exploration.
+  if not known.could_read(problem, later.readings) {
+    for earlier in history {
+      if too_steep_metric(problem, earlier, later) is some(at) {
+        return :too_steep(problem.metrics[at].name, earlier, later)
+      }
     }
+  }
+
+  prove every metric in 0..problem.metrics.size {
+    every earlier in history { not disagree(problem, metric, earlier, later) }
+  } by {
+    one_observation_disagrees(problem, metric, history, later)
   }
 
   for declared in problem.known_safe {

@@ -73,6 +73,22 @@ pub fn Knowledge.could_be_safe(self, problem: Problem) -> Bool {
   true
 }
 
+// Whether each reading is within its noise of an outcome that's still possible.
+pub fn Knowledge.could_read(self, problem: Problem, readings: [Int]) -> Bool {
+  proved require @outcomes.size == problem.metrics.size and readings.size == problem.metrics.size
+
+  claim result == every at, metric in problem.metrics {
+    @outcomes[at].low - metric.noise <= readings[at] <= @outcomes[at].high + metric.noise
+  }
+
+  for at, metric in problem.metrics {
+    implied = metric.outcomes(readings[at], 0)
+    if implied.high < @outcomes[at].low or implied.low > @outcomes[at].high { return false }
+  }
+
+  true
+}
+
 // Of the safe settings that have been tried, the one whose worst case is best.
 pub fn find_best(problem: Problem, goal_metric: Size, settings: [Knowledge]) -> Size? {
   proved require covers(problem, settings) and goal_metric < problem.metrics.size

@@ -258,6 +258,25 @@ pub proof fn one_observation_rules_out(
   }
 }
 
+// So a reading that's within its noise of both ends agrees with every observation.
+pub proof fn one_observation_disagrees(
+  problem: Problem,
+  metric: Int,
+  history: [Observation],
+  later: Observation,
+) {
+  spec reading = item(later.readings, metric)
+
+  claim if any earlier in history { disagree(problem, metric, earlier, later) } {
+    reading + noise_of(problem, metric) < floor(problem, metric, history, later.setting)
+      or reading - noise_of(problem, metric) > ceiling(problem, metric, history, later.setting)
+  }
+
+  if not history.is_empty() {
+    one_observation_disagrees(problem, metric, history[..history.size - 1], later)
+  }
+}
+
 // How far the observations let one setting's outcome be above another's, with both of them safe.
 pub spec fn most_above(
   problem: Problem,

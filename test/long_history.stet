@@ -44,7 +44,10 @@ fn check_history(edit rng: Rng, trend: Trend, is_stopped: Bool) {
   count = rng.between(2, 12)
   visited = rng.between(1, count)
   var explorer = random_explorer(edit rng, count), times = List<Duration>()
-  if is_stopped { explorer.observe(0, [-4 * noise]) }
+  if is_stopped {
+    for heat in [0, -4 * noise] { explorer.observe(0, [heat]) }
+  }
+
   for batch in 0..batches {
     started = Clock.monotonic()
     for report in batch * batch_size..(batch + 1) * batch_size {
