@@ -1,7 +1,8 @@
 // Large problems that need little work. A test has a limit on its steps, which these would exceed
 // if they looked at every pair of settings.
 
-import cautious { Explorer, Metric, Problem }
+import cautious { Cutoffs, Explorer, Interval, Metric, Problem, Proposal }
+import ./examples { state }
 
 const count = 200_000
 
@@ -37,4 +38,21 @@ test "work doesn't grow as the square of the region, however that became safe" {
   }
 
   expect explorer.safe_settings() == near
+}
+
+test "with a margin, one report can show that a whole region leads nowhere" {
+  problem = Problem {
+    distances: :points(List.filled_by(count, setting => [setting])),
+    known_safe: [0],
+    metrics: [Metric { name: "load", noise: 1, slope: 1, limit: :at_most(count - 1) }],
+    goal: :minimize("load"),
+  }
+
+  var explorer = Explorer.with_cutoffs(problem, Cutoffs { margin: 5 })
+  for setting in [0, count - 2] { explorer.observe(setting, [setting]) }
+
+  :finished(best) = explorer.next() else panic("it isn't finished")
+  expect best.setting == 0 and best.outcome == Interval { low: -1, high: 1 }
+  expect explorer.next_within(1) == :finished(best)
+  expect state(explorer) is :good_enough(Proposal { setting: 1, purpose: :improve, .. })
 }
