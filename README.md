@@ -259,6 +259,6 @@ takes, or the passing of values to and from Python. No rule rests on a check at 
 - The reason that's given for refusing a problem, cutoffs, a stride or an observation.
 - Calls from Python, by running the programs in hosts/.
 - That a program which imports the package can be released, and can only make the calls above.
-- That a large problem with no margin is quick when few of its settings are outside the safe region,
-  and that 10,000 settings are explored quickly with a margin.
+- That a large problem is quick when few of its settings are outside the safe region, with or without
+  a margin, and that 10,000 settings are explored quickly with a margin.
 - That reporting and asking take no longer as the history grows.

@@ -11,8 +11,8 @@ must be proved
 import ./contradiction
 import ./cutoffs { Rules }
 import ./distances
-import ./gain { gain_over, worth_reaching }
-import ./knowledge { Knowledge, find_best, initial_knowledge, is_best }
+import ./gain { gain_over, has_improvement, offers_improvement, worth_reaching }
+import ./knowledge { Knowledge, find_best, initial_knowledge, is_best, rank, rank_of }
 import ./meaning {
   ceiling, distance_of, floor, gain_of, gets_nearest, is_consistent, is_first_voucher, is_in_region,
   is_observation, is_on_the_way, is_ruled_out, is_too_high, is_too_low, limit_of,
@@ -21,9 +21,7 @@ import ./meaning {
 import ./metric
 import ./problem
 import ./strides { find_stepping_stone }
-import ./targets {
-  Shortlist, advance_targets, is_next_target, is_target, may_reach, next_wanted, unwanted_runs,
-}
+import ./targets { Expansion, Shortlist, advance_targets, is_next_target, is_target, may_reach }
 
 pub type Problem = problem.Problem
 pub type Goal = problem.Goal
@@ -143,6 +141,8 @@ pub type Explorer {
   targets: List<Size>,
   // This is kept once there's both a margin and a best setting.
   shortlist: Shortlist? = none,
+  // What to propose under the margin. This is only up to date while there's no improvement.
+  shortlisted: Expansion? = none,
   // The first one that was found. After it, nothing is vouched for, proposed or recommended.
   stopped_by: Contradiction? = none,
 }
@@ -168,6 +168,11 @@ pub type Explorer {
         == (not known.is_safe()
           and gain_of(@problem, @goal_metric, @history, best, setting) > margin)
     }
+  }
+  claim if @shortlist is some(kept) and @cutoffs.margin is some(margin) and @best is some(best) {
+    @stopped_by is not none
+      or has_improvement(@problem, @goal_metric, @history, @settings, best, margin)
+      or kept.is_first_expansion(@problem, @goal_metric, @settings, @shortlisted)
   }
   claim (@stopped_by is none) == is_consistent(@problem, @history)
   claim if @stopped_by is some(reason) { reason.is_real(@problem, @history) }
@@ -242,26 +247,17 @@ export fn Explorer.observe(edit self, setting: Int, readings: [Int]) fails BadOb
   advance_targets(edit @targets, @problem, @settings)
   if @cutoffs.margin is some(margin) and @best is some(best) {
     wanted = worth_reaching(@problem, @goal_metric, @history, @settings, best, margin)
-    if edit @shortlist is some(kept) {
-      kept.update(@problem, @settings, wanted)
-    } else {
-      @shortlist = Shortlist.new(wanted)
+    var shortlist = @shortlist.take() else Shortlist.new(wanted)
+    shortlist.update(@problem, @settings, wanted)
+
+    // The search is made here because `next` couldn't keep the dead ends that it finds.
+    if @stopped_by is none
+        and not offers_improvement(@problem, @goal_metric, @history, @settings, best, margin) {
+      @shortlisted = shortlist.search(@problem, @goal_metric, @settings, @targets)
     }
 
-    @note_dead_ends()
+    @shortlist = shortlist
   }
-}
-
-// `next` can't keep what it finds, so its search is first made here. Otherwise it would go down the
-// same dead ends for every trial.
-fn Explorer.note_dead_ends(edit self) {
-  claim identical(self, Explorer { ..old self, shortlist: @shortlist })
-
-  best = @recommendation() else return
-  if @improvement(best, :no_budget) is not none { return }
-  var shortlist = @shortlist else return
-  _ = @shortlisted_expansion(edit shortlist, :no_budget)
-  @shortlist = shortlist
 }
 
 // What to do next. The answer stays the same until something is observed.
@@ -440,13 +436,33 @@ fn Explorer.improvement(self, best: Recommendation, rules: Rules) -> Proposal? {
 }
 
 fn Explorer.expansion(self, rules: Rules) -> Proposal? {
-  proved require @stopped_by is none and @best is not none
+  proved require @stopped_by is none
+  proved require @best is some(best) and @has_no_improvement_under(best, rules)
 
   claim @is_next_expansion(result, rules)
 
-  if rules.has_margin and @shortlist is some(kept) {
-    var shortlist = copy kept
-    return @shortlisted_expansion(edit shortlist, rules)
+  if rules.has_margin and @cutoffs.margin is not none {
+    prove every other, known in @settings {
+      known.is_available(@problem) == @may_try_under(other, :no_budget)
+        and rank_of(@problem, @goal_metric, @settings, other).0
+          == -@best_score(other) - if @problem.goal is :maximize(_) { 1 } else { 0 }
+    }
+
+    // The search took no account of the budget.
+    if @is_held_by_budget(rules) { return none }
+
+    prove @best is some(best)
+      and @cutoffs.margin is some(margin)
+      and not has_improvement(@problem, @goal_metric, @history, @settings, best, margin)
+    prove every from in 0..@settings.size {
+      every to in 0..@settings.size {
+        (@shortlist is some(kept) and kept.may_expand(@problem, @settings, from, to))
+          == (@may_try_under(from, :no_budget) and @may_aim_at(from, to, rules))
+      }
+    }
+
+    Expansion { setting, target } = try @shortlisted
+    return @propose(setting, :expand(target))
   }
 
   prove every from in 0..@settings.size {
@@ -457,39 +473,6 @@ fn Explorer.expansion(self, rules: Rules) -> Proposal? {
 
   setting = try @most_promising(@expanders(rules))
   @propose(setting, :expand(@targets[setting]))
-}
-
-// Searches from each setting in order of promise, and marks the dead ends on the way.
-fn Explorer.shortlisted_expansion(self, edit shortlist: Shortlist, rules: Rules) -> Proposal? {
-  proved require @stopped_by is none and rules.has_margin
-  proved require @shortlist is some(kept) and shortlist == kept
-
-  claim shortlist.is_right(@problem, @settings) and shortlist.wanted == old shortlist.wanted
-  claim @is_next_expansion(result, rules)
-  claim never panics
-
-  runs = unwanted_runs(shortlist.wanted)
-  var candidates = @expanders(rules).filter(other => not shortlist.dead_ends[other])
-  while @most_promising(candidates) is some(setting) {
-    // A setting only leaves the candidates once it's rightly marked as a dead end.
-    invariant shortlist.is_right(@problem, @settings)
-    invariant every other in candidates { @may_try_under(other, rules) }
-    invariant every other in 0..@settings.size {
-      if @may_try_under(other, rules) and @targets[other] < @settings.size {
-        shortlist.dead_ends[other] or candidates.has(other)
-      }
-    }
-
-    // An importer that says `must terminate` has to see this without using any claims.
-    decreases candidates.size
-
-    target = next_wanted(@problem, @settings, shortlist.wanted, runs, setting, @targets[setting])
-    if target < @settings.size { return @propose(setting, :expand(target)) }
-    shortlist.dead_ends[setting] = true
-    _ = candidates.remove(candidates.find(setting) else panic("the leader is a candidate"))
-  }
-
-  none
 }
 
 fn Explorer.propose(self, setting: Int, purpose: Purpose) -> Proposal {
@@ -510,25 +493,16 @@ fn Explorer.most_promising(self, candidates: [Int]) -> Int? {
     every other in candidates { @outranks(chosen, other) }
   }
 
-  var leader = try candidates.first()
-  for setting in candidates {
-    (hoped, leading) = (@best_case(setting), @best_case(leader))
-    if @problem.goal.is_better(hoped, leading) or (hoped == leading and setting < leader) {
-      leader = setting
-    }
-  }
-
-  leader
+  candidates.min_by(setting => rank(@problem, @goal_metric, @settings, setting))
 }
 
 // The safe settings that have trials left.
 fn Explorer.available(self, rules: Rules) -> List<Int> {
   claim every other: Int { result.has(other) == @may_try_under(other, rules) }
 
-  // A budget only counts once there's a recommendation, and a stepping stone may come before that.
-  if rules.has_budget and @best is not none and @trials_left() == 0 { return [] }
+  if @is_held_by_budget(rules) { return [] }
   if not rules.has_cap { return @safe_settings() }
-  @safe_settings().filter(setting => @settings[setting].trials < @problem.trials_per_setting)
+  @safe_settings().filter(setting => @settings[setting].is_available(@problem))
 }
 
 // Those of them that could enlarge the region.
@@ -540,6 +514,11 @@ fn Explorer.expanders(self, rules: Rules) -> List<Int> {
   }
 
   @available(rules).filter(setting => @targets[setting] < @settings.size)
+}
+
+// A budget only counts once there's a recommendation, and a stepping stone may come before that.
+fn Explorer.is_held_by_budget(self, rules: Rules) -> Bool {
+  rules.has_budget and @best is not none and @trials_left() == 0
 }
 
 // What's left of the budget, if there is one.
@@ -569,14 +548,6 @@ fn Explorer.improvements(self, best: Recommendation, rules: Rules) -> List<Int> 
   }
 
   found
-}
-
-fn Explorer.best_case(self, setting: Int) -> i128 {
-  proved require 0 <= setting < @settings.size
-
-  claim @best_score(setting) == if @problem.goal is :maximize(_) { result } else { -result }
-
-  @problem.goal.best_case(@settings[setting].outcomes[@goal_metric])
 }
 
 fn Explorer.gain(self, setting: Int, best: Recommendation) -> i128 {

@@ -56,6 +56,44 @@ pub fn worth_reaching(
   })
 }
 
+// Whether some safe setting with trials left has a gain that's more than the margin.
+pub fn offers_improvement(
+  problem: Problem,
+  goal_metric: Size,
+  history: [Observation],
+  settings: [Knowledge],
+  best: Int,
+  margin: i128,
+) -> Bool {
+  proved require summarizes(problem, settings, history) and not history.is_empty()
+  proved require problem.is_sensible() and goal_metric < problem.metrics.size
+  proved require is_setting(problem, best)
+
+  claim result == has_improvement(problem, goal_metric, history, settings, best, margin)
+
+  for setting, known in settings {
+    if known.is_available(problem)
+        and gain_over(problem, goal_metric, history, settings, best, setting) > margin {
+      return true
+    }
+  }
+
+  false
+}
+
+pub spec fn has_improvement(
+  problem: Problem,
+  goal_metric: Int,
+  history: [Observation],
+  settings: [Knowledge],
+  best: Int,
+  margin: i128,
+) -> Bool {
+  any setting, known in settings {
+    known.is_available(problem) and gain_of(problem, goal_metric, history, best, setting) > margin
+  }
+}
+
 // One observation is enough to make the difference of two outcomes fit in an i128, though only
 // just.
 proof fn outcomes_are_bounded(problem: Problem, metric: Int, history: [Observation], setting: Int) {

@@ -56,6 +56,11 @@ pub fn Knowledge.learn(edit self, problem: Problem, setting: Int, history: [Obse
 
 pub fn Knowledge.is_safe(self) -> Bool { @is_declared_safe or @voucher is not none }
 
+// Whether the setting is safe and has trials left.
+pub fn Knowledge.is_available(self, problem: Problem) -> Bool {
+  @is_safe() and @trials < problem.trials_per_setting
+}
+
 // Whether no observation puts a metric wholly beyond its limit. Each end of an interval comes from
 // one observation, so this never rules a setting out by two of them together.
 pub fn Knowledge.could_be_safe(self, problem: Problem) -> Bool {
@@ -114,6 +119,21 @@ pub fn find_best(problem: Problem, goal_metric: Size, settings: [Knowledge]) -> 
   }
 
   best
+}
+
+// A place in the order of promise: the best best case goes first, and then the lowest setting.
+pub type Rank = (i128, Int)
+
+// Outcomes only narrow, so a setting's rank never gets earlier.
+pub fn rank(problem: Problem, goal_metric: Size, settings: [Knowledge], setting: Int) -> Rank {
+  proved require covers(problem, settings) and goal_metric < problem.metrics.size
+  proved require 0 <= setting < settings.size
+
+  claim result == rank_of(problem, goal_metric, settings, setting)
+
+  // Subtracting from -1 reverses the order, and unlike negating, can't overflow.
+  hoped = problem.goal.best_case(settings[setting].outcomes[goal_metric])
+  (if problem.goal is :maximize(_) { -1 - hoped } else { hoped }, setting)
 }
 
 // Whether a trial of this setting could vouch for one at this distance.
@@ -195,6 +215,17 @@ spec fn Knowledge.is_contender(self) -> Bool {
 spec fn Knowledge.worst_score(self, problem: Problem, goal_metric: Int) -> Int {
   outcomes = @outcomes.get(goal_metric) else return 0
   if problem.goal is :maximize(_) { outcomes.low } else { -outcomes.high }
+}
+
+pub spec fn rank_of(
+  problem: Problem,
+  goal_metric: Int,
+  settings: [Knowledge],
+  setting: Int,
+) -> Rank {
+  known = settings.get(setting) else return (0, setting)
+  outcomes = known.outcomes.get(goal_metric) else return (0, setting)
+  (if problem.goal is :maximize(_) { -1 - outcomes.high } else { outcomes.low }, setting)
 }
 
 pub spec fn Knowledge.may_vouch(self, problem: Problem, distance: Int) -> Bool {
