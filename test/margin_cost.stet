@@ -53,9 +53,46 @@ fn check_few_outside(edit rng: Rng) {
   check_cost("a line", problem, rng.below(20), history)
 }
 
+// Two clusters of settings, about a margin apart, and all but a few of the first are declared safe.
+// Some rivals are reported in turn, and each is better than the last. So the recommendation keeps
+// moving, and much of the far cluster goes in and out of the margin.
+fn check_rivals(edit rng: Rng) {
+  (cluster_size, gap) = (2000, 300)
+  points: List<List<Int>> = List.filled_by(2 * cluster_size, setting => {
+    [setting / cluster_size * gap + rng.below(100), rng.below(100)]
+  })
+
+  // A heat of 0 vouches for no other point, but a luckier reading might.
+  noise = rng.below(gap / 2)
+  safe_count = cluster_size - rng.between(1, 20)
+  problem = Problem {
+    distances: :points(points),
+    known_safe: List.filled_by(safe_count, setting => setting),
+    metrics: [
+      Metric { name: "heat", noise, slope: 1, limit: :at_most(noise) },
+      Metric { name: "speed", noise: 100_000, slope: 1, limit: :unlimited },
+    ],
+    goal: :maximize("speed"),
+  }
+
+  rivals = List.filled_by([2, 2, 3, 100][rng.below(4)], _ => rng.below(safe_count))
+  (step, also_falls) = (rng.between(1, 300), rng.chance(0.5))
+  var history = List<Observation>()
+  for report in 1..=200 {
+    setting = rivals[report % rivals.size]
+    history.push(Observation { setting, readings: [0, step * report] })
+    if also_falls {
+      history.push(Observation { setting, readings: [0, -step * report] })
+    }
+  }
+
+  check_cost("{rivals.size} rivals", problem, gap + rng.below(100), history)
+}
+
 fn main() {
   for seed in 0..12 {
     var rng = random.new(seed)
     check_few_outside(edit rng)
+    check_rivals(edit rng)
   }
 }
