@@ -20,8 +20,9 @@ import ./meaning {
 }
 import ./metric
 import ./problem
+import ./shortlist { Expansion, Shortlist }
 import ./strides { find_stepping_stone }
-import ./targets { Expansion, Shortlist, advance_targets, is_next_target, is_target, may_reach }
+import ./targets { advance_targets, is_next_target, is_target, may_reach }
 
 pub type Problem = problem.Problem
 pub type Goal = problem.Goal
@@ -247,16 +248,16 @@ export fn Explorer.observe(edit self, setting: Int, readings: [Int]) fails BadOb
   advance_targets(edit @targets, @problem, @settings)
   if @cutoffs.margin is some(margin) and @best is some(best) {
     wanted = worth_reaching(@problem, @goal_metric, @history, @settings, best, margin)
-    var shortlist = @shortlist.take() else Shortlist.new(wanted)
-    shortlist.update(@problem, @settings, wanted)
+    var kept = @shortlist.take() else Shortlist.new(wanted)
+    kept.update(@problem, @settings, wanted)
 
     // The search is made here because `next` couldn't keep the dead ends that it finds.
     if @stopped_by is none
         and not offers_improvement(@problem, @goal_metric, @history, @settings, best, margin) {
-      @shortlisted = shortlist.search(@problem, @goal_metric, @settings, @targets)
+      @shortlisted = kept.search(@problem, @goal_metric, @settings, @targets)
     }
 
-    @shortlist = shortlist
+    @shortlist = kept
   }
 }
 
