@@ -29,6 +29,8 @@ The earlier ones are settled, and are at the end.
     a jump.
 12. A stepping stone is strictly nearer to the wanted trial than the running setting is.
 13. For any one problem, the time to report or replay a history grows no faster than its length.
+14. What README.md says about how long a call takes is true with a margin too, whether or not my
+    trials were proposed. Where some kind of input takes longer, it gives that limit.
 
 ## Other rules
 - A limit is on the true outcome, and includes its ends. A reading may pass it by up to the noise.

@@ -63,14 +63,15 @@ already breach a limit. Noise is a hard bound, not a standard deviation.
 **Numbers are 64-bit integers,** so that rounding never makes a setting look safe. Choose units fine
 enough for your slope to be whole, such as microseconds, and count any rounding of yours as noise.
 
-Each trial takes time in proportion to the number of settings. Each safe setting is also compared
-once with each one outside the region, and a single `observe` may do most of that. With half of them
-safe, exploring 10,000 settings took about a second in all, 100,000 took 30 s, and one `observe` of
-200,000 took 40 s. With all of them safe, a million took 7 s. Checking a matrix takes cubic time,
-about 2 s for 2,000 settings, so give a large set as points.
+Each call takes time in proportion to the number of settings, and more with more metrics or axes. Each
+safe setting is also compared once with each one outside the region. Asking never does that, but a single
+`observe` may do most of it, or `Explorer.new` if you declare many. With half of them safe, exploring 10,000
+settings took about a second for 850 trials, 100,000 took about a minute, and one `observe` of 200,000 took
+40 s. With nearly all of a million safe, each call took under half a second. Checking a matrix takes cubic
+time, about 2 s for 2,000 settings, so give a large set as points.
 
-A long history doesn't slow a trial down: with six settings, 259,200 reports took 0.1 s in all. The
-whole of it is read only by `observations()`, and by the one `observe` that finds a contradiction.
+A long history doesn't slow a trial down: with six settings, 259,200 reports from Python took half a
+second. The whole of it is read only by `observations()`, and by the one `observe` that stops exploration.
 
 Stet refuses these calls in a file that says `must not panic`. Write `must only panic explicitly`
 there, and `claim never panics` in the function that makes them, as test/importing.sh does.
@@ -138,8 +139,16 @@ There's no outlook while there's no recommendation.
 So a margin may miss a way that leads on, through settings that are no better to some that are. In
 every case, `anywhere` bounds what you miss.
 
-With a margin, exploring 10,000 settings took from under a second to 8 s, when every one was
-tried. An outlook costs a few times as much as `next()`.
+With a margin, calls take about as long as without, whether or not your trials were proposed. Among
+10,000 settings, trying every one took 5 s, and 1,000 reports at two of them in turn took 1 s. But an
+`observe` may also sort the settings, and a safe setting may be compared with one outside the region up
+to four times in all, rather than once.
+
+**One kind of history is slower.** A safe setting may be compared yet again if, since the last time, the
+recommendation has moved *and* either that setting's best case has got worse or the region has grown. If
+that happens in report after report, each `observe` may compare most pairs. Readings that kept spreading
+both up and down took 0.1 s a report, among 10,000 settings that were laid out to show this. Even
+then, `next()`, `next_within(stride)` and `outlook()` each took under a millisecond.
 
 ## Getting to a far trial gently
 A big change can jolt a live system. Ask with `next_within(stride)` in place of `next()`, and a trial
@@ -259,6 +268,7 @@ takes, or the passing of values to and from Python. No rule rests on a check at 
 - The reason that's given for refusing a problem, cutoffs, a stride or an observation.
 - Calls from Python, by running the programs in hosts/.
 - That a program which imports the package can be released, and can only make the calls above.
-- That a large problem is quick when few of its settings are outside the safe region, with or without
-  a margin, and that 10,000 settings are explored quickly with a margin.
+- That a large problem is quick when few of its settings are outside the safe region, and that a margin
+  makes it only a few times slower, as it does when the recommendation keeps moving.
+- That 10,000 settings are explored quickly with a margin.
 - That reporting and asking take no longer as the history grows.

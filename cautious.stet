@@ -162,7 +162,7 @@ pub type Explorer {
     }
   }
   claim (@shortlist is not none) == (@cutoffs.margin is not none and @best is not none)
-  claim if @shortlist is some(kept) { kept.is_right(@problem, @settings) }
+  claim if @shortlist is some(kept) { kept.is_right(@problem, @goal_metric, @settings) }
   claim if @shortlist is some(kept) and @cutoffs.margin is some(margin) and @best is some(best) {
     every setting, known in @settings {
       kept.wanted[setting]
@@ -245,11 +245,19 @@ export fn Explorer.observe(edit self, setting: Int, readings: [Int]) fails BadOb
     }
   }
 
+  // Nor does it make a rank earlier, give a trial back or shrink the region.
+  prove every other, known in @settings {
+    rank_of(@problem, @goal_metric, old @settings, other)
+        <= rank_of(@problem, @goal_metric, @settings, other)
+      and (old @settings)[other].trials <= known.trials
+      and if (old @settings)[other].is_safe() { known.is_safe() }
+  }
+
   advance_targets(edit @targets, @problem, @settings)
   if @cutoffs.margin is some(margin) and @best is some(best) {
     wanted = worth_reaching(@problem, @goal_metric, @history, @settings, best, margin)
-    var kept = @shortlist.take() else Shortlist.new(wanted)
-    kept.update(@problem, @settings, wanted)
+    var kept = @shortlist.take() else Shortlist.new(@settings.size)
+    kept.update(@problem, @goal_metric, @settings, wanted)
 
     // The search is made here because `next` couldn't keep the dead ends that it finds.
     if @stopped_by is none

@@ -1,5 +1,6 @@
 // Finds the expansion to propose under a margin.
 
+import ./chart { Chart, last_rank, may_lead_to, only_in }
 import ./knowledge { Knowledge, Rank, covers, rank, rank_of }
 import ./problem { Problem }
 import ./targets { could_reach, is_next_target, may_reach, next_wanted, unwanted_runs }
@@ -11,30 +12,35 @@ pub data Shortlist {
   wanted: List<Bool>,
   // For each setting, whether a search has found that a trial of it could vouch for none of those.
   dead_ends: List<Bool>,
+  // What's still known about a dead end once other targets are wanted.
+  chart: Chart,
 }
 
-pub fn Shortlist.new(take wanted: List<Bool>) -> Shortlist {
-  Shortlist { dead_ends: List.filled(wanted.size, false), wanted }
+pub fn Shortlist.new(count: Size) -> Shortlist {
+  Shortlist {
+    wanted: List.filled(count, false),
+    dead_ends: List.filled(count, false),
+    chart: Chart.new(count),
+  }
 }
 
-// Outcomes only narrow, so a dead end stays one unless it can reach a setting that's newly wanted.
+// Outcomes only narrow, so the dead ends stay so, unless one may reach a setting that's newly
+// wanted.
 pub fn Shortlist.update(
   edit self,
   problem: Problem,
+  goal_metric: Size,
   settings: [Knowledge],
   take wanted: List<Bool>,
 ) {
-  proved require covers(problem, settings) and wanted.size == settings.size
-  proved require @is_right(problem, settings)
+  proved require covers(problem, settings) and goal_metric < problem.metrics.size
+  proved require @is_right(problem, goal_metric, settings) and wanted.size == settings.size
 
-  claim @is_right(problem, settings) and @wanted == old wanted
+  claim @is_right(problem, goal_metric, settings) and @wanted == old wanted
 
-  added = newly_wanted(@wanted, wanted)
-  for setting in 0..settings.size {
-    if @dead_ends[setting]
-        and added.any(target => could_reach(problem, settings, setting, target)) {
-      @dead_ends[setting] = false
-    }
+  @chart.add_targets(problem, goal_metric, settings, wanted)
+  if only_in(wanted, @wanted).any(target => @chart.fronts[target] != last_rank) {
+    @dead_ends.fill(false)
   }
 
   @wanted = wanted
@@ -52,28 +58,71 @@ pub fn Shortlist.search(
   targets: [Size],
 ) -> Expansion? {
   proved require covers(problem, settings) and goal_metric < problem.metrics.size
-  proved require @is_right(problem, settings) and targets.size == settings.size
+  proved require @is_right(problem, goal_metric, settings) and targets.size == settings.size
   proved require every setting, known in settings {
     if known.is_safe() {
       not @wanted[setting] and is_next_target(problem, settings, setting, 0, targets[setting])
     }
   }
 
-  claim @is_right(problem, settings) and @wanted == old @wanted
+  claim @is_right(problem, goal_metric, settings) and @wanted == old @wanted
   claim @is_first_expansion(problem, goal_metric, settings, result)
 
   candidates = @candidates(problem, goal_metric, settings, targets)
   runs = unwanted_runs(@wanted)
-  for at, (_, setting) in candidates {
-    invariant @is_right(problem, settings)
+  charted = @chart.by_front(@wanted)
+  dropped = only_in(@chart.is_target, @wanted)
+  for at, place in candidates {
+    invariant @is_right(problem, goal_metric, settings)
     invariant every passed in candidates[..at] { @dead_ends[passed.1] }
+    invariant every other in 0..settings.size {
+      if @chart.is_source[other] { (old @chart).is_source[other] or @dead_ends[other] }
+    }
 
-    target = next_wanted(problem, settings, @wanted, runs, setting, targets[setting])
-    if target < settings.size { return Expansion { setting, target } }
+    (_, setting) = place
+    is_charted = @chart.is_source[setting]
+    if not is_charted or reaches_any(problem, settings, place, charted) {
+      target = next_wanted(problem, settings, @wanted, runs, setting, targets[setting])
+      if target < settings.size {
+        @chart.advance(@wanted, place)
+        return Expansion { setting, target }
+      }
+    }
+
+    prove every target in 0..settings.size { not @may_expand(problem, settings, setting, target) }
+
+    if not is_charted {
+      @chart.add_source(problem, goal_metric, settings, setting, dropped)
+    }
+
     @dead_ends[setting] = true
   }
 
+  @chart.advance(@wanted, last_rank)
   none
+}
+
+// Whether the setting with this rank could vouch for one of the targets whose front it has reached.
+fn reaches_any(
+  problem: Problem,
+  settings: [Knowledge],
+  place: Rank,
+  charted: [(Rank, Int)],
+) -> Bool {
+  proved require covers(problem, settings) and 0 <= place.1 < settings.size
+  proved require charted.is_sorted() and every entry in charted { 0 <= entry.1 < settings.size }
+
+  claim result == any entry in charted {
+    entry.0 <= place and may_reach(problem, settings, place.1, entry.1)
+  }
+
+  (_, setting) = place
+  for (front, target) in charted {
+    if front > place { return false }
+    if could_reach(problem, settings, setting, target) { return true }
+  }
+
+  false
 }
 
 // The settings to search from, in order of promise.
@@ -112,32 +161,24 @@ fn Shortlist.candidates(
   ranks
 }
 
-fn newly_wanted(before: [Bool], wanted: [Bool]) -> List<Int> {
-  proved require before.size == wanted.size
-
-  claim every setting in result { 0 <= setting < wanted.size }
-  claim every setting in 0..wanted.size {
-    if wanted[setting] and not before[setting] { result.has(setting) }
-  }
-
-  var added = List<Int>()
-  for setting, is_wanted in wanted {
-    if is_wanted and not before[setting] { added.push(setting) }
-  }
-
-  added
-}
-
-// Whether no dead end can reach a setting that's wanted.
-pub spec fn Shortlist.is_right(self, problem: Problem, settings: [Knowledge]) -> Bool {
+// Whether the chart has every dead end and wanted setting, and none of the first leads to the
+// second.
+pub spec fn Shortlist.is_right(
+  self,
+  problem: Problem,
+  goal_metric: Int,
+  settings: [Knowledge],
+) -> Bool {
   @wanted.size == settings.size
     and @dead_ends.size == settings.size
+    and @chart.is_right(problem, goal_metric, settings)
     and every setting in 0..settings.size {
-      every target in 0..settings.size {
-        not (@dead_ends[setting]
-          and @wanted[target]
-          and may_reach(problem, settings, setting, target))
-      }
+      (if @wanted[setting] { @chart.is_target[setting] })
+        and if @dead_ends[setting] {
+          @chart.is_source[setting] and every target in 0..settings.size {
+            not @may_expand(problem, settings, setting, target)
+          }
+        }
     }
 }
 
@@ -169,8 +210,5 @@ pub spec fn Shortlist.may_expand(
   setting: Int,
   target: Int,
 ) -> Bool {
-  settings.get(setting) is some(known)
-    and known.is_available(problem)
-    and @wanted.get(target) == true
-    and may_reach(problem, settings, setting, target)
+  @wanted.get(target) == true and may_lead_to(problem, settings, setting, target)
 }

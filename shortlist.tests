@@ -1,11 +1,14 @@
 import ./knowledge { initial_knowledge }
 import ./samples { heat, row, seen }
+import ./targets { advance_targets }
 
 test "a dead end stays one, unless it can reach a setting that's newly wanted" {
   // A trial of setting 3 could vouch for those that are up to 2 away.
   problem = Problem { ..row(7, [heat]), known_safe: [3] }
   var settings = initial_knowledge(problem)
   for setting in 0..7 { settings[setting].learn(problem, setting, [seen(0, [110])]) }
+  var targets = List.filled(7, Size(0))
+  advance_targets(edit targets, problem, settings)
 
   before = bits(each(0, 1, 64, 65))
   for number in 0..128 {
@@ -13,9 +16,11 @@ test "a dead end stays one, unless it can reach a setting that's newly wanted" {
     first = [1, 2, 3, 4, 5].first_where(target => wanted[target]) else 7
     expect next_wanted(problem, settings, wanted, unwanted_runs(wanted), 3, 0) == first
 
-    var shortlist = Shortlist.new(before)
-    shortlist.dead_ends[3] = true
-    shortlist.update(problem, settings, wanted)
+    var shortlist = Shortlist.new(7)
+    shortlist.update(problem, 0, settings, before)
+    expect shortlist.search(problem, 0, settings, targets) is none and shortlist.dead_ends[3]
+
+    shortlist.update(problem, 0, settings, wanted)
     expect shortlist.wanted == wanted and shortlist.dead_ends[3] == (first == 7)
   }
 }
