@@ -111,6 +111,21 @@ test "the outlook says when an unlucky reading finished it" {
   expect state(explorer) is :exploring(Proposal { setting: 1, purpose: :improve, .. })
 }
 
+test "noisy settings may be proposed until their trials are used up, unless a budget ends that" {
+  problem = Problem { ..tens(6, noise: 11, slope: 3), trials_per_setting: 1000 }
+  var explorer = Explorer.with_cutoffs(problem, each(Cutoffs {}, Cutoffs { margin: 22 }))
+  expect explore(edit explorer).map(trial => trial.0).sorted()
+    == List.filled_by(3000, at => at / 1000)
+  expect finishes_with(explorer, 2)
+
+  var budgeted = Explorer.with_cutoffs(problem, Cutoffs { budget: 10 })
+  expect explore(edit budgeted).map(trial => trial.0) == [0, 2, 1, 1, 1, 1, 1, 1, 1, 1]
+  expect finishes_with(budgeted, 2)
+
+  var once_each = Explorer.new(tens(6, noise: 11, slope: 3))
+  expect explore(edit once_each).size == 3 and finishes_with(once_each, 2)
+}
+
 // Four settings, whose heat is limited and whose cost is to be minimized, after a trial of the
 // first.
 fn costly(cost_slope: Int, cutoffs: Cutoffs) -> Explorer {
