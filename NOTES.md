@@ -1,11 +1,7 @@
 # Notes
 
 ## Open questions about the spec
-- May a stepping stone be a setting that has used up its `trials_per_setting`? I took it that it may
-  not, since it's "a trial like any other", and that cap is what bounds the number of trials. So where
-  every way on has been tried, you get a jump. A larger `trials_per_setting` allows more crossings.
-
-The earlier ones are settled, and are at the end.
+None. The earlier ones are settled, and are at the end.
 
 ## Rules that always hold
 1. I'm only asked to try a setting that I declared safe, or one that comes with an observation of
@@ -83,6 +79,7 @@ The earlier ones are settled, and are at the end.
   that leaves out a setting that's surely safe.
 - A setting is proposed only until it has `trials_per_setting` observations, which is 1 by default.
   So one unlucky reading can finish the exploration, and the outlook then says that it needs a retry.
+- A setting that has used up its trials is no stepping stone, since that cap ends the exploration.
 - A tie for the recommendation goes to the lowest setting, and not to the better best case.
 - No number of settings is promised. Where a limit cuts through them, time grows as the square of
   their number, which shows beyond some 100,000. Exploring 10,000 takes seconds, with a margin too.

@@ -44,7 +44,7 @@ Python, whose wheel is built by `stet build --lib python cautious.stet -o dist/p
 | `known_safe` | One or more settings that are within every limit. |
 | `metrics` | Each has a `name`, `noise`, `slope` and `limit`: `:at_most(n)`, `:at_least(n)`, `:between(low, high)` or `:unlimited`. |
 | `goal` | `:maximize(name)` or `:minimize(name)`. |
-| `trials_per_setting` | A setting isn't proposed once it has this many observations. The default is 1, and more can narrow down noise. |
+| `trials_per_setting` | A setting isn't proposed once it has this many observations. The default is 1, and more can narrow down noise. But a setting may be proposed again and again until its trials are used up, which a budget limits (below). |
 
 | Call | What it gives |
 |-|-|
@@ -202,7 +202,10 @@ and uses the budget. Once you report it, the wanted trial is worked out afresh, 
 **A setting that has used up its trials is no stepping stone,** so crossing ground that you've covered
 can take a jump. A longer stride or a larger `trials_per_setting` helps. One 30 by 30 grid took 180
 trials with no stride. With a stride of 3 it took 372, of which 20 were jumps, or with three trials per
-setting 701, of which one was.
+setting 701, of which one was. **But a setting may be proposed again and again until its trials are used
+up. A budget limits this,** and a margin may not. With a noise of 11 and 1,000 trials per setting, the
+first example asks for 3,000 live trials, and recommends the same setting as it does after 3 by default, or
+after a budget of 10.
 
 ## What's proved
 For any problem, any cutoffs, any strides and any readings:

@@ -12,7 +12,8 @@ pub data Problem {
   known_safe: List<Int>,
   metrics: List<Metric>,
   goal: Goal,
-  // A setting isn't proposed once it has this many observations. More can narrow down noise.
+  // A setting isn't proposed once it has this many observations. More can narrow down noise, but
+  // one setting may be proposed again and again until they're used up. A budget limits that.
   trials_per_setting: Int = 1,
 }
 
