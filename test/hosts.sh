@@ -11,3 +11,4 @@ echo "$printed"
 test "$printed" = "use 30, for 79 to 81"
 PYTHONPATH="$scratch/site-packages" python3 -B hosts/outlook.py
 PYTHONPATH="$scratch/site-packages" python3 -B hosts/strides.py
+PYTHONPATH="$scratch/site-packages" python3 -B hosts/rounding.py
