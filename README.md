@@ -40,7 +40,7 @@ Python, whose wheel is built by `stet build --lib python cautious.stet -o dist/p
 
 | In a `Problem` | What it is |
 |-|-|
-| `distances` | `:points(coordinates)`, where a distance is the sum of the differences along each axis, or `:matrix(rows)`. A matrix has to be symmetric and obey the triangle inequality, so round real distances up. |
+| `distances` | `:points(coordinates)`, where a distance is the sum of the differences along each axis, or `:matrix(rows)`. A matrix has to be symmetric and obey the triangle inequality, so use the recipe below for distances in floating point. |
 | `known_safe` | One or more settings that are within every limit. |
 | `metrics` | Each has a `name`, `noise`, `slope` and `limit`: `:at_most(n)`, `:at_least(n)`, `:between(low, high)` or `:unlimited`. |
 | `goal` | `:maximize(name)` or `:minimize(name)`. |
@@ -62,6 +62,27 @@ already breach a limit. Noise is a hard bound, not a standard deviation.
 
 **Numbers are 64-bit integers,** so that rounding never makes a setting look safe. Choose units fine
 enough for your slope to be whole, such as microseconds, and count any rounding of yours as noise.
+
+**If you work out distances in floating point, round each one up and then add 1,** but keep 0 from a
+setting to itself. Rounding up alone can leave a shortcut, which is refused. Use the same number in both
+directions. In Python, where `distance` already gives the units that you chose:
+
+```python
+import math
+
+def whole_distances(count, distance):
+    rows = [[0] * count for _ in range(count)]
+    for a in range(count):
+        for b in range(a):
+            rows[a][b] = rows[b][a] = math.ceil(distance(a, b)) + 1
+    return rows
+```
+
+That matrix is accepted and understates no distance, so long as the exact distances obey the triangle
+inequality, which squared ones don't, and yours are within a third of a unit of them. **It stops working
+when the error is larger,** and may then understate a distance without being refused. With 64-bit floats
+and a short formula, keep both positions and distances below 10^14 units. It can overstate a distance by a
+little over 2, so choose units in which that's small.
 
 Each call takes time in proportion to the number of settings, and more with more metrics or axes. Each
 safe setting is also compared once with each one outside the region. Asking never does that, but a single
@@ -269,7 +290,7 @@ takes, or the passing of values to and from Python. No rule rests on a check at 
   tests compare every answer with a model that tries every number.
 - Which metric and which declaration a contradiction names, if several would do.
 - The reason that's given for refusing a problem, cutoffs, a stride or an observation.
-- Calls from Python, by running the programs in hosts/.
+- Calls from Python, and the recipe for distances in floating point, by running the programs in hosts/.
 - That a program which imports the package can be released, and can only make the calls above.
 - That a large problem is quick when few of its settings are outside the safe region, and that a margin
   makes it only a few times slower, as it does when the recommendation keeps moving.

@@ -3,12 +3,14 @@
 import math
 import random
 from fractions import Fraction
+from pathlib import Path
 
-from stet_cautious import Distances, Explorer, Goal, Limit, Metric, Problem
+from stet_cautious import BadProblem, Distances, Explorer, Goal, Limit, Metric, Problem
 
-
-def whole_distances(count, distance):
-    return [[math.ceil(distance(a, b)) for b in range(count)] for a in range(count)]
+readme = (Path(__file__).parent.parent / "README.md").read_text()
+recipe = {}
+exec(readme.split("```python")[1].split("```")[0], recipe)
+whole_distances = recipe["whole_distances"]
 
 
 def start(rows):
@@ -25,6 +27,16 @@ def start(rows):
 def between_tenths(a, b):
     return 10 * abs(a / 10 - b / 10)
 
+
+# Rounding up alone leaves a shortcut.
+rounded_up = [[math.ceil(between_tenths(a, b)) for b in range(5)] for a in range(5)]
+assert (rounded_up[1][2], rounded_up[2][4], rounded_up[1][4]) == (1, 2, 4)
+try:
+    start(rounded_up)
+except BadProblem as refusal:
+    assert str(refusal) == "settings 1 and 4 are closer via 2 than directly"
+else:
+    raise AssertionError("a shortcut was accepted")
 
 # Positions 0 to 0.4, and 0 to 5.
 for count in [5, 51]:
