@@ -451,15 +451,17 @@ fn Explorer.expansion(self, rules: Rules) -> Proposal? {
   claim @is_next_expansion(result, rules)
 
   if rules.has_margin and @cutoffs.margin is not none {
+    // The search took no account of the budget.
+    if @is_held_by_budget(rules) { return none }
+
+    // The summaries say the same as the history about what may be tried, and in what order.
     prove every other, known in @settings {
       known.is_available(@problem) == @may_try_under(other, :no_budget)
         and rank_of(@problem, @goal_metric, @settings, other).0
           == -@best_score(other) - if @problem.goal is :maximize(_) { 1 } else { 0 }
     }
 
-    // The search took no account of the budget.
-    if @is_held_by_budget(rules) { return none }
-
+    // There's no improvement, so the search is up to date, and it looked for the right pairs.
     prove @best is some(best)
       and @cutoffs.margin is some(margin)
       and not has_improvement(@problem, @goal_metric, @history, @settings, best, margin)

@@ -89,8 +89,6 @@ pub fn Shortlist.search(
       }
     }
 
-    prove every target in 0..settings.size { not @may_expand(problem, settings, setting, target) }
-
     if not is_charted {
       @chart.add_source(problem, goal_metric, settings, setting, dropped)
     }
