@@ -1,4 +1,4 @@
-import ./samples { heat, row, seen, speed }
+import ./tests/samples { heat, row, seen, speed }
 
 test "the region starts as what was declared, and grows with each observation" {
   var explorer = Explorer.new(Problem { ..row(9), known_safe: [8, 0] })

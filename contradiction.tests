@@ -1,5 +1,5 @@
 import ./knowledge { initial_knowledge }
-import ./samples { row, seen }
+import ./tests/samples { row, seen }
 
 fn find_after(history: [Observation], later: Observation) -> Contradiction? {
   problem = row(9)

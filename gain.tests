@@ -1,6 +1,6 @@
 import ./knowledge { initial_knowledge }
 import ./metric { Limit, Metric }
-import ./samples { heat, row, seen }
+import ./tests/samples { heat, row, seen }
 
 // Each setting's gain over setting 0, which gave this reading of the only metric.
 fn gains(problem: Problem, reading: Int) -> List<i128> {

@@ -1,4 +1,4 @@
-import ./samples { heat, row, seen, speed }
+import ./tests/samples { heat, row, seen, speed }
 
 test "a sound problem is accepted, and its goal is found by name" {
   row(3).validate()

@@ -1,5 +1,5 @@
 import ./knowledge { initial_knowledge }
-import ./samples { heat, row, seen }
+import ./tests/samples { heat, row, seen }
 import ./targets { advance_targets }
 
 test "a dead end stays one, unless it can reach a setting that's newly wanted" {

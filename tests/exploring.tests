@@ -2,7 +2,7 @@
 
 import cautious { Cutoffs, Explorer, Observation }
 import random { Rng }
-import ./examples { setting_to_try }
+import ./samples { setting_to_try }
 import ./model { Model }
 import ./world { World }
 

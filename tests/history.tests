@@ -1,13 +1,11 @@
 // Long histories. A test has a time limit, which these would exceed if each report were compared
 // with all of those before it.
 
-import cautious { Cutoffs, Explorer, Interval, Observation, Proposal }
-import ./examples { heat_at, heater, tens }
+import cautious { Cutoffs, Explorer, Interval, Proposal }
+import ./samples { heat_at, heater, seen, tens }
 
 // Three days of readings, at one a second.
 const reports = 259_200
-
-fn seen(setting: Int, heat: Int) -> Observation { Observation { setting, readings: [heat] } }
 
 test "days of readings after the finish are all kept, and still catch a contradiction" {
   var explorer = heater(Cutoffs {})
@@ -19,7 +17,7 @@ test "days of readings after the finish are all kept, and still catch a contradi
   expect explorer.observations().size == 259_203
 
   explorer.observe(3, [82])
-  expect explorer.next() == :stopped(:too_steep("heat", seen(3, 79), seen(3, 82)))
+  expect explorer.next() == :stopped(:too_steep("heat", seen(3, [79]), seen(3, [82])))
 }
 
 test "after days of readings that never repeat, a contradiction has the oldest that conflicts" {
@@ -30,5 +28,5 @@ test "after days of readings that never repeat, a contradiction has the oldest t
   expect explorer.next() is :trial(Proposal { setting: 5, purpose: :improve, .. })
 
   explorer.observe(0, [-150_000])
-  expect explorer.next() == :stopped(:too_steep("heat", seen(0, 250_001), seen(0, -150_000)))
+  expect explorer.next() == :stopped(:too_steep("heat", seen(0, [250_001]), seen(0, [-150_000])))
 }

@@ -3,7 +3,7 @@
 import cautious {
   BadCutoffs, Cutoffs, Explorer, Gain, Metric, Outlook, Problem, Proposal, Purpose, State,
 }
-import ./examples { finishes_with, heat_at, heater, improvement, outlook_of, state, tens }
+import ./samples { finishes_with, heat_at, heater, improvement, outlook_of, state, tens }
 
 // Makes every trial that's proposed, and returns them.
 fn explore(edit explorer: Explorer) -> List<(Int, Purpose)> {

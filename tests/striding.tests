@@ -1,7 +1,7 @@
 // Worked examples of asking with a stride.
 
-import cautious { BadStride, Cutoffs, Explorer, Metric, Move, Observation, Problem, SteppingStone }
-import ./examples { finishes_with, heat_at, heater, improvement, setting_to_try, state, tens }
+import cautious { BadStride, Cutoffs, Explorer, Metric, Move, Problem, SteppingStone }
+import ./samples { finishes_with, heat_at, heater, improvement, seen, setting_to_try, state, tens }
 
 fn describe(move: Move) -> Text {
   match move {
@@ -89,10 +89,7 @@ test "a stepping stone's readings can stop the exploration" {
   explorer.observe(0, [20])
   expect describe(explorer.next_within(10)) == "1 toward 2"
   explorer.observe(1, [60])
-
-  earlier = Observation { setting: 0, readings: [20] }
-  later = Observation { setting: 1, readings: [60] }
-  expect explorer.next_within(10) == :stopped(:too_steep("heat", earlier, later))
+  expect explorer.next_within(10) == :stopped(:too_steep("heat", seen(0, [20]), seen(1, [60])))
 }
 
 test "of two stepping stones that get as near, the lower is taken" {
