@@ -180,11 +180,13 @@ test "a target that was too near the recommendation counts again when that moves
     Cutoffs { margin: 11 },
   )
 
-  explorer.observe(1, [85, 0])
-  expect finishes_with(explorer, 1)
+  for speed in [0, 10, 20] {
+    explorer.observe(1, [85, speed])
+    expect finishes_with(explorer, 1)
 
-  explorer.observe(0, [85, 5])
-  expect explorer.next() is :trial(Proposal { setting: 2, purpose: :expand(3), .. })
+    explorer.observe(0, [85, speed + 5])
+    expect explorer.next() is :trial(Proposal { setting: 2, purpose: :expand(3), .. })
+  }
 }
 
 test "a negative margin is refused, with the reason" {
