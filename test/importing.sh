@@ -37,11 +37,59 @@ cat > src/main.stet <<'END'
 must only panic explicitly
 must terminate
 
-import local/cautious { BadProblem, Cutoffs, Explorer, Metric, Problem, Proposal, Step }
+import local/cautious {
+  BadProblem, Cutoffs, Explorer, Metric, Problem, Proposal, Recommendation, Step,
+}
 
 pub proof fn proposals_are_called_safe(explorer: Explorer) {
   claim if explorer.next() returns step and step is :trial(proposal) {
     explorer.safe_settings().has(proposal.setting) and explorer.contradiction() is none
+  }
+}
+
+// These use the explorer's public fields, and the terms that it offers for such proofs.
+pub proof fn answers_fit_the_terms(explorer: Explorer) {
+  claim explorer.problem.is_sensible() and explorer.cutoffs.are_sensible()
+  claim explorer.problem.goal.names(explorer.problem.metrics[explorer.goal_metric])
+  claim if explorer.next() returns step {
+    match step {
+      :trial(proposal) => is_chosen(explorer, proposal, explorer.recommendation())
+      :finished(best) => explorer.justifies(best)
+        and explorer.has_no_improvement(best.setting)
+        and explorer.has_no_expansion()
+      :stopped(reason) => reason.is_real(explorer.problem, explorer.observations())
+        and reason.is_first(explorer.problem, explorer.observations())
+    }
+  }
+}
+
+spec fn is_chosen(explorer: Explorer, proposal: Proposal, best: Recommendation?) -> Bool {
+  explorer.permits(proposal)
+    and explorer.is_useful(proposal, best)
+    and explorer.goes_first(proposal, best)
+}
+
+pub proof fn terms_can_be_unfolded(explorer: Explorer, trial: Proposal, best: Recommendation) {
+  require is_chosen(explorer, trial, best)
+
+  claim explorer.supports(trial.evidence, trial.setting) and explorer.is_known_safe(trial.setting)
+  claim explorer.may_try(trial.setting) and not explorer.is_out_of_budget()
+  claim match trial.purpose {
+    :improve => explorer.may_beat(trial.setting, best.setting)
+      and explorer.leads_improvements(trial.setting, best.setting)
+    :expand(_) => explorer.leads_expansions(trial.setting)
+  }
+
+  claim explorer.outranks(trial.setting, best.setting)
+    or explorer.best_score(trial.setting) <= explorer.best_score(best.setting)
+  claim if explorer.justifies(best) and explorer.problem.goal is :maximize(_) {
+    explorer.worst_score(best.setting) == best.outcome.low
+  }
+}
+
+pub proof fn moves_fit_the_terms(explorer: Explorer, stride: Int) {
+  claim if explorer.next_within(stride) returns move {
+    explorer.suits_stride(move, stride) and explorer.next() == move.without_stride()
   }
 }
 
