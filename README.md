@@ -99,7 +99,7 @@ there, and `claim never panics` in the function that makes them, as test/importi
 
 ## Stopping when it's good enough
 To give a problem a margin, a budget or both, start it with `Explorer.with_cutoffs`. You can ask any
-explorer for its `outlook()`. hosts/outlook.py uses all three from Python.
+explorer for its `outlook()`.
 
 ```stet
 import local/cautious { Cutoffs, Explorer, Metric, Problem }
@@ -174,7 +174,7 @@ then, `next()`, `next_within(stride)` and `outlook()` each took under a millisec
 ## Getting to a far trial gently
 A big change can jolt a live system. Ask with `next_within(stride)` in place of `next()`, and a trial
 is at most that distance from the *running* setting, unless it's called a jump. The running setting is
-that of your latest accepted observation. hosts/strides.py does this from Python.
+that of your latest accepted observation.
 
 ```stet
 import local/cautious { Explorer, Metric, Problem }
@@ -290,7 +290,7 @@ takes, or the passing of values to and from Python. No rule rests on a check at 
   tests compare every answer with a model that tries every number.
 - Which metric and which declaration a contradiction names, if several would do.
 - The reason that's given for refusing a problem, cutoffs, a stride or an observation.
-- Calls from Python, and the recipe for distances in floating point, by running the programs in hosts/.
+- Calls from Python, and the recipe for distances in floating point.
 - That a program which imports the package can be released, and can only make the calls above.
 - That a large problem is quick when few of its settings are outside the safe region, and that a margin
   makes it only a few times slower, as it does when the recommendation keeps moving.

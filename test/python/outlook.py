@@ -1,32 +1,25 @@
 """Checks margins, budgets and outlooks as Python sees them."""
 
+from heater import heat_at, heater
 from stet_cautious import (
     BadCutoffs, Cutoffs, Distances, Explorer, Gain, Goal, Limit, Metric, Problem, State, Step,
 )
 
-powers = [0, 10, 20, 30, 40, 50]
-heater = Problem(
-    distances=Distances.points([[power] for power in powers]),
-    known_safe=[0],
-    metrics=[Metric(name="heat", noise=1, slope=3, limit=Limit.at_most(100))],
-    goal=Goal.maximize("heat"),
-)
-
 
 def final_outlook(cutoffs):
-    with Explorer.with_cutoffs(heater, cutoffs) as explorer:
+    with Explorer.with_cutoffs(heater(), cutoffs) as explorer:
         assert explorer.outlook() is None
         while True:
             match explorer.next():
                 case Step.trial(proposal):
-                    explorer.observe(proposal.setting, [20 + 2 * powers[proposal.setting]])
+                    explorer.observe(proposal.setting, heat_at(proposal.setting))
                 case _:
                     return explorer.outlook()
 
 
 def refusal(cutoffs):
     try:
-        Explorer.with_cutoffs(heater, cutoffs).close()
+        Explorer.with_cutoffs(heater(), cutoffs).close()
     except BadCutoffs as reason:
         return str(reason)
 

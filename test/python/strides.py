@@ -1,21 +1,12 @@
 """Checks strides, stepping stones and jumps as Python sees them."""
 
-from stet_cautious import (
-    BadStride, Distances, Explorer, Goal, Limit, Metric, Move, Problem, Step,
-)
-
-powers = [0, 10, 20, 30, 40, 50]
-heater = Problem(
-    distances=Distances.points([[power] for power in powers]),
-    known_safe=[0],
-    metrics=[Metric(name="heat", noise=1, slope=3, limit=Limit.at_most(100))],
-    goal=Goal.maximize("heat"),
-)
+from heater import heat_at, heater, powers
+from stet_cautious import BadStride, Explorer, Move, Step
 
 
 def answers(stride):
     given = []
-    with Explorer(heater) as explorer:
+    with Explorer(heater()) as explorer:
         while True:
             match explorer.next_within(stride):
                 case Move.trial(trial):
@@ -30,7 +21,7 @@ def answers(stride):
                     return given + [f"use {powers[best.setting]}"]
                 case Move.stopped(_):
                     return given + ["stopped"]
-            explorer.observe(trial.setting, [20 + 2 * powers[trial.setting]])
+            explorer.observe(trial.setting, heat_at(trial.setting))
 
 
 def refusal(explorer, stride):
@@ -44,7 +35,7 @@ assert answers(10) == answers(19) == ["try 0", "10 toward 20", "try 20", "try 30
 assert answers(20) == answers(2**63 - 1) == ["try 0", "try 20", "try 30", "use 30"]
 assert answers(9) == ["try 0", "jump to 20", "jump to 30", "use 30"]
 
-with Explorer(heater) as explorer:
+with Explorer(heater()) as explorer:
     assert refusal(explorer, 0) == "the stride has to be at least 1, but is 0"
     explorer.observe(0, [20])
     explorer.observe(1, [60])

@@ -5,23 +5,17 @@ import random
 from fractions import Fraction
 from pathlib import Path
 
-from stet_cautious import BadProblem, Distances, Explorer, Goal, Limit, Metric, Problem
+from heater import heater
+from stet_cautious import BadProblem, Distances, Explorer
 
-readme = (Path(__file__).parent.parent / "README.md").read_text()
+readme = (Path(__file__).parents[2] / "README.md").read_text()
 recipe = {}
 exec(readme.split("```python")[1].split("```")[0], recipe)
 whole_distances = recipe["whole_distances"]
 
 
 def start(rows):
-    return Explorer(
-        Problem(
-            distances=Distances.matrix(rows),
-            known_safe=[0],
-            metrics=[Metric(name="heat", noise=1, slope=3, limit=Limit.at_most(100))],
-            goal=Goal.maximize("heat"),
-        )
-    )
+    return Explorer(heater(Distances.matrix(rows)))
 
 
 def between_tenths(a, b):
