@@ -89,7 +89,7 @@ fn check_rivals(edit rng: Rng) {
   check_cost("{rivals.size} rivals", problem, gap + rng.below(100), history)
 }
 
-fn main() {
+pub fn check_drawn_problems() {
   for seed in 0..12 {
     var rng = random.new(seed)
     check_few_outside(edit rng)

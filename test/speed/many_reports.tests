@@ -2,7 +2,7 @@
 // with all of those before it.
 
 import cautious { Cutoffs, Explorer, Interval, Proposal }
-import ./samples { heat_at, heater, seen, tens }
+import /tests/samples { heat_at, heater, seen, tens }
 
 // Three days of readings, at one a second.
 const reports = 259_200

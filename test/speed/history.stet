@@ -68,7 +68,7 @@ fn check_history(edit rng: Rng, trend: Trend, is_stopped: Bool) {
   if late > early * 8 { panic("a long history got slower") }
 }
 
-fn main() {
+pub fn check_drawn_histories() {
   for seed in 0..20 {
     var rng = random.new(seed)
     for trend in Trend.all { check_history(edit rng, trend, is_stopped: seed % 4 == 3) }

@@ -2,7 +2,7 @@
 // if they looked at every pair of settings.
 
 import cautious { Cutoffs, Explorer, Interval, Metric, Problem, Proposal }
-import ./samples { row, state }
+import /tests/samples { row, state }
 
 const count = 200_000
 
