@@ -1,5 +1,8 @@
 // The terms that the explorer's claims are written in, along with those of meaning.stet. Importers
 // write their own proofs in the public ones.
+//
+// A term that ends in `_under` takes the rules to apply, since an outlook lifts them one at a time.
+// Its public twin comes just before it, and applies the rules as they were stated.
 
 part of cautious
 
@@ -45,6 +48,8 @@ pub spec fn Explorer.best_score(self, setting: Int) -> Int {
   }
 }
 
+pub spec fn Explorer.may_try(self, setting: Int) -> Bool { @may_try_under(setting, :as_stated) }
+
 spec fn Explorer.may_try_under(self, setting: Int, rules: Rules) -> Bool {
   @is_known_safe(setting)
     and (rules is :no_cap_either or trials_of(@history, setting) < @problem.trials_per_setting)
@@ -54,6 +59,10 @@ spec fn Explorer.may_try_under(self, setting: Int, rules: Rules) -> Bool {
 // A budget can't finish the exploration until there's something to recommend.
 pub spec fn Explorer.is_out_of_budget(self) -> Bool {
   @best is not none and @cutoffs.budget is some(budget) and @history.size >= budget
+}
+
+pub spec fn Explorer.may_beat(self, setting: Int, rival: Int) -> Bool {
+  @may_beat_under(setting, rival, :as_stated)
 }
 
 spec fn Explorer.may_beat_under(self, setting: Int, rival: Int, rules: Rules) -> Bool {
@@ -75,6 +84,10 @@ spec fn Explorer.may_aim_at(self, setting: Int, target: Int, rules: Rules) -> Bo
 }
 
 // Whether a trial may serve its purpose, and its target is the lowest that it may add.
+pub spec fn Explorer.is_useful(self, proposal: Proposal, best: Recommendation?) -> Bool {
+  @is_useful_under(proposal, best, :as_stated)
+}
+
 spec fn Explorer.is_useful_under(
   self,
   proposal: Proposal,
@@ -93,8 +106,16 @@ spec fn Explorer.is_useful_under(
   }
 }
 
+pub spec fn Explorer.permits(self, proposal: Proposal) -> Bool {
+  @permits_under(proposal, :as_stated)
+}
+
 spec fn Explorer.permits_under(self, proposal: Proposal, rules: Rules) -> Bool {
   @supports(proposal.evidence, proposal.setting) and @may_try_under(proposal.setting, rules)
+}
+
+pub spec fn Explorer.has_no_improvement(self, best: Int) -> Bool {
+  @has_no_improvement_under(best, :as_stated)
 }
 
 spec fn Explorer.has_no_improvement_under(self, best: Int, rules: Rules) -> Bool {
@@ -102,6 +123,8 @@ spec fn Explorer.has_no_improvement_under(self, best: Int, rules: Rules) -> Bool
     not (@may_try_under(setting, rules) and @may_beat_under(setting, best, rules))
   }
 }
+
+pub spec fn Explorer.has_no_expansion(self) -> Bool { @has_no_expansion_under(:as_stated) }
 
 spec fn Explorer.has_no_expansion_under(self, rules: Rules) -> Bool {
   every setting in 0..@settings.size {
@@ -112,6 +135,10 @@ spec fn Explorer.has_no_expansion_under(self, rules: Rules) -> Bool {
 }
 
 // Whether no other trial should be proposed before this one.
+pub spec fn Explorer.goes_first(self, proposal: Proposal, best: Recommendation?) -> Bool {
+  @goes_first_under(proposal, best, :as_stated)
+}
+
 spec fn Explorer.goes_first_under(
   self,
   proposal: Proposal,
@@ -128,12 +155,20 @@ spec fn Explorer.goes_first_under(
   }
 }
 
+pub spec fn Explorer.leads_improvements(self, setting: Int, best: Int) -> Bool {
+  @leads_improvements_under(setting, best, :as_stated)
+}
+
 spec fn Explorer.leads_improvements_under(self, setting: Int, best: Int, rules: Rules) -> Bool {
   every other in 0..@settings.size {
     if @may_try_under(other, rules) and @may_beat_under(other, best, rules) {
       @outranks(setting, other)
     }
   }
+}
+
+pub spec fn Explorer.leads_expansions(self, setting: Int) -> Bool {
+  @leads_expansions_under(setting, :as_stated)
 }
 
 spec fn Explorer.leads_expansions_under(self, setting: Int, rules: Rules) -> Bool {
@@ -210,40 +245,6 @@ spec fn Explorer.is_largest(self, gain: Gain, best: Int, scope: Scope) -> Bool {
     amount = gain_of(@problem, @goal_metric, @history, best, other)
     if @is_in_scope(scope, other) { ranks_first(gain.setting else 0, gain.amount, other, amount) }
   }
-}
-
-// The terms above, under the rules as they were stated. Importers write their own proofs in these.
-
-pub spec fn Explorer.may_try(self, setting: Int) -> Bool { @may_try_under(setting, :as_stated) }
-
-pub spec fn Explorer.may_beat(self, setting: Int, rival: Int) -> Bool {
-  @may_beat_under(setting, rival, :as_stated)
-}
-
-pub spec fn Explorer.is_useful(self, proposal: Proposal, best: Recommendation?) -> Bool {
-  @is_useful_under(proposal, best, :as_stated)
-}
-
-pub spec fn Explorer.permits(self, proposal: Proposal) -> Bool {
-  @permits_under(proposal, :as_stated)
-}
-
-pub spec fn Explorer.has_no_improvement(self, best: Int) -> Bool {
-  @has_no_improvement_under(best, :as_stated)
-}
-
-pub spec fn Explorer.has_no_expansion(self) -> Bool { @has_no_expansion_under(:as_stated) }
-
-pub spec fn Explorer.goes_first(self, proposal: Proposal, best: Recommendation?) -> Bool {
-  @goes_first_under(proposal, best, :as_stated)
-}
-
-pub spec fn Explorer.leads_improvements(self, setting: Int, best: Int) -> Bool {
-  @leads_improvements_under(setting, best, :as_stated)
-}
-
-pub spec fn Explorer.leads_expansions(self, setting: Int) -> Bool {
-  @leads_expansions_under(setting, :as_stated)
 }
 
 // The terms for asking with a stride.
