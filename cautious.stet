@@ -14,7 +14,7 @@ import ./contradiction
 import ./cutoffs { Rules }
 import ./distances
 import ./gain { gain_over, has_improvement, offers_improvement, worth_reaching }
-import ./knowledge { Knowledge, find_best, initial_knowledge, is_best, rank, rank_of }
+import ./knowledge { Knowledge, find_best, initial_knowledge, is_best }
 import ./meaning {
   ceiling, distance_of, floor, gain_of, gets_nearest, is_consistent, is_first_voucher, is_in_region,
   is_observation, is_on_the_way, is_ruled_out, is_too_high, is_too_low, limit_of,
@@ -24,6 +24,7 @@ import ./metric
 import ./problem
 import ./shortlist { Expansion, Shortlist }
 import ./strides { find_stepping_stone }
+import ./survey { Survey }
 import ./targets { advance_targets, is_next_target, is_target, may_reach }
 
 pub type Problem = problem.Problem
@@ -75,7 +76,9 @@ pub type Explorer {
     }
   }
   claim (@shortlist is not none) == (@cutoffs.margin is not none and @best is not none)
-  claim if @shortlist is some(kept) { kept.is_right(@problem, @goal_metric, @settings) }
+  claim if @shortlist is some(kept) {
+    kept.is_right(Survey.new(@problem, @goal_metric, @settings, @history))
+  }
   claim if @shortlist is some(kept) and @cutoffs.margin is some(margin) and @best is some(best) {
     every setting, known in @settings {
       kept.wanted[setting]
@@ -84,9 +87,10 @@ pub type Explorer {
     }
   }
   claim if @shortlist is some(kept) and @cutoffs.margin is some(margin) and @best is some(best) {
+    survey = Survey.new(@problem, @goal_metric, @settings, @history)
     @stopped_by is not none
-      or has_improvement(@problem, @goal_metric, @history, @settings, best, margin)
-      or kept.is_first_expansion(@problem, @goal_metric, @settings, @shortlisted)
+      or has_improvement(survey, best, margin)
+      or kept.is_first_expansion(survey, @shortlisted)
   }
   claim (@stopped_by is none) == is_consistent(@problem, @history)
   claim if @stopped_by is some(reason) { reason.is_real(@problem, @history) }
@@ -148,6 +152,7 @@ export fn Explorer.observe(edit self, setting: Int, readings: [Int]) fails BadOb
 
   @history.push(observation)
   for other in 0..@settings.size { @settings[other].learn(@problem, other, @history) }
+  survey = Survey.new(@problem, @goal_metric, @settings, @history)
   @best = find_best(@problem, @goal_metric, @settings)
 
   // Learning makes no new targets, so those that were passed stay passed. An importer proves this
@@ -160,22 +165,20 @@ export fn Explorer.observe(edit self, setting: Int, readings: [Int]) fails BadOb
 
   // Nor does it make a rank earlier, give a trial back or shrink the region.
   prove every other, known in @settings {
-    rank_of(@problem, @goal_metric, old @settings, other)
-        <= rank_of(@problem, @goal_metric, @settings, other)
+    (old @history.is_empty() or (old self).survey().rank_of(other) <= survey.rank_of(other))
       and (old @settings)[other].trials <= known.trials
       and if (old @settings)[other].is_safe() { known.is_safe() }
   }
 
   advance_targets(edit @targets, @problem, @settings)
   if @cutoffs.margin is some(margin) and @best is some(best) {
-    wanted = worth_reaching(@problem, @goal_metric, @history, @settings, best, margin)
+    wanted = worth_reaching(survey, best, margin)
     var kept = @shortlist.take() else Shortlist.new(@settings.size)
-    kept.update(@problem, @goal_metric, @settings, wanted)
+    kept.update(survey, wanted)
 
     // The search is made here because `next` couldn't keep the dead ends that it finds.
-    if @stopped_by is none
-        and not offers_improvement(@problem, @goal_metric, @history, @settings, best, margin) {
-      @shortlisted = kept.search(@problem, @goal_metric, @settings, @targets)
+    if @stopped_by is none and not offers_improvement(survey, best, margin) {
+      @shortlisted = kept.search(survey, @targets)
     }
 
     @shortlist = kept
@@ -300,3 +303,9 @@ export fn Explorer.contradiction(self) -> Contradiction? {
 // Everything that was observed, oldest first. To resume after a restart, save these and give them
 // to a new explorer.
 export fn Explorer.observations(self) -> List<Observation> { @history }
+
+fn Explorer.survey(self) -> Survey {
+  proved require not @history.is_empty()
+
+  Survey.new(@problem, @goal_metric, @settings, @history)
+}

@@ -1,8 +1,7 @@
 // Remembers which dead ends could vouch for which targets, whatever the recommendation is. Keeping
 // every pair would take too much memory, so a target only keeps the earliest rank that reaches it.
 
-import ./knowledge { Knowledge, Rank, covers, rank, rank_of }
-import ./problem { Problem }
+import ./survey { Rank, Survey }
 import ./targets { could_reach, may_reach }
 
 // This comes after the rank of every setting.
@@ -33,84 +32,63 @@ pub fn Chart.new(count: Size) -> Chart {
 }
 
 // Compares each source with the wanted settings that weren't targets.
-pub fn Chart.add_targets(
-  edit self,
-  problem: Problem,
-  goal_metric: Size,
-  settings: [Knowledge],
-  wanted: [Bool],
-) {
-  proved require covers(problem, settings) and goal_metric < problem.metrics.size
-  proved require @is_right(problem, goal_metric, settings) and wanted.size == settings.size
+pub fn Chart.add_targets(edit self, survey: Survey, wanted: [Bool]) {
+  proved require @is_right(survey) and wanted.size == survey.settings.size
 
-  claim @is_right(problem, goal_metric, settings) and @is_source == old @is_source
+  claim @is_right(survey) and @is_source == old @is_source
   claim every target, is_wanted in wanted {
     if is_wanted { @is_target[target] }
   }
 
   added = only_in(wanted, @is_target)
-  for source in 0..settings.size {
-    invariant @is_right(problem, goal_metric, settings)
+  for source in 0..survey.settings.size {
+    invariant @is_right(survey)
     invariant every done in 0..source {
       every target in added {
-        if @is_source[done] { @allows(problem, goal_metric, settings, done, target) }
+        if @is_source[done] { @allows(survey, done, target) }
       }
     }
 
-    if @is_source[source] { @compare(problem, goal_metric, settings, source, added) }
+    if @is_source[source] { @compare(survey, source, added) }
   }
 
   for target in added {
     @demands[target] = if @demands[target] is :not_yet { :once } else { :again }
   }
 
-  @is_target = List.filled_by(settings.size, target => {
-    may_return = @demands[target] is :again and not settings[target].is_safe()
+  @is_target = List.filled_by(survey.settings.size, target => {
+    may_return = @demands[target] is :again and not survey.settings[target].is_safe()
     wanted[target] or (@is_target[target] and may_return)
   })
 }
 
 // Adds a dead end, which can't vouch for any target but these.
-pub fn Chart.add_source(
-  edit self,
-  problem: Problem,
-  goal_metric: Size,
-  settings: [Knowledge],
-  source: Int,
-  targets: [Int],
-) {
-  proved require covers(problem, settings) and goal_metric < problem.metrics.size
-  proved require @is_right(problem, goal_metric, settings)
-  proved require 0 <= source < settings.size and settings[source].is_safe()
-  proved require every target in targets { 0 <= target < settings.size }
-  proved require every target in 0..settings.size {
-    if @is_target[target] and may_reach(problem, settings, source, target) { targets.has(target) }
+pub fn Chart.add_source(edit self, survey: Survey, source: Int, targets: [Int]) {
+  proved require @is_right(survey)
+  proved require 0 <= source < survey.settings.size and survey.settings[source].is_safe()
+  proved require every target in targets { 0 <= target < survey.settings.size }
+  proved require every target in 0..survey.settings.size {
+    if @is_target[target] and may_reach(survey.problem, survey.settings, source, target) {
+      targets.has(target)
+    }
   }
 
-  claim @is_right(problem, goal_metric, settings)
+  claim @is_right(survey)
 
-  @compare(problem, goal_metric, settings, source, targets)
+  @compare(survey, source, targets)
   @is_source[source] = true
 }
 
-fn Chart.compare(
-  edit self,
-  problem: Problem,
-  goal_metric: Size,
-  settings: [Knowledge],
-  source: Int,
-  targets: [Int],
-) {
-  proved require covers(problem, settings) and goal_metric < problem.metrics.size
-  proved require @fronts.size == settings.size and 0 <= source < settings.size
-  proved require every target in targets { 0 <= target < settings.size }
+fn Chart.compare(edit self, survey: Survey, source: Int, targets: [Int]) {
+  proved require @fronts.size == survey.settings.size and 0 <= source < survey.settings.size
+  proved require every target in targets { 0 <= target < survey.settings.size }
 
   claim every target, front in @fronts { front <= (old @fronts)[target] }
-  claim every target in targets { @allows(problem, goal_metric, settings, source, target) }
+  claim every target in targets { @allows(survey, source, target) }
 
-  place = rank(problem, goal_metric, settings, source)
+  place = survey.rank(source)
   for target in targets {
-    if could_reach(problem, settings, source, target) and place < @fronts[target] {
+    if could_reach(survey.problem, survey.settings, source, target) and place < @fronts[target] {
       @fronts[target] = place
     }
   }
@@ -167,46 +145,29 @@ pub fn only_in(these: [Bool], others: [Bool]) -> List<Int> {
 }
 
 // Whether each source is safe, and every front allows for it.
-pub spec fn Chart.is_right(
-  self,
-  problem: Problem,
-  goal_metric: Int,
-  settings: [Knowledge],
-) -> Bool {
-  @is_source.size == settings.size
-    and @is_target.size == settings.size
-    and @demands.size == settings.size
-    and @fronts.size == settings.size
-    and every source, known in settings {
+pub spec fn Chart.is_right(self, survey: Survey) -> Bool {
+  @is_source.size == survey.settings.size
+    and @is_target.size == survey.settings.size
+    and @demands.size == survey.settings.size
+    and @fronts.size == survey.settings.size
+    and every source, known in survey.settings {
       if @is_source[source] {
-        known.is_safe() and every target in 0..settings.size {
-          if @is_target[target] { @allows(problem, goal_metric, settings, source, target) }
+        known.is_safe() and every target in 0..survey.settings.size {
+          if @is_target[target] { @allows(survey, source, target) }
         }
       }
     }
 }
 
-spec fn Chart.allows(
-  self,
-  problem: Problem,
-  goal_metric: Int,
-  settings: [Knowledge],
-  source: Int,
-  target: Int,
-) -> Bool {
-  if may_lead_to(problem, settings, source, target) {
-    @fronts.get(target) is some(front) and front <= rank_of(problem, goal_metric, settings, source)
+spec fn Chart.allows(self, survey: Survey, source: Int, target: Int) -> Bool {
+  if may_lead_to(survey, source, target) {
+    @fronts.get(target) is some(front) and front <= survey.rank_of(source)
   }
 }
 
 // Whether the setting is safe, and has a trial left that could vouch for the target.
-pub spec fn may_lead_to(
-  problem: Problem,
-  settings: [Knowledge],
-  setting: Int,
-  target: Int,
-) -> Bool {
-  settings.get(setting) is some(known)
-    and known.is_available(problem)
-    and may_reach(problem, settings, setting, target)
+pub spec fn may_lead_to(survey: Survey, setting: Int, target: Int) -> Bool {
+  survey.settings.get(setting) is some(known)
+    and known.is_available(survey.problem)
+    and may_reach(survey.problem, survey.settings, setting, target)
 }

@@ -1,79 +1,53 @@
 // How much a setting could beat the recommendation by.
 
 import ./distances { distance_fits }
-import ./knowledge { Knowledge, summarizes }
 import ./meaning { ceiling, change, floor, gain_of, is_observation, is_setting }
 import ./problem { Observation, Problem }
+import ./survey { Survey }
 
 // The most by which a setting could beat the best one, in the goal's units, if it's within the
-// limits. Only the proof reads the history.
-pub fn gain_over(
-  problem: Problem,
-  goal_metric: Size,
-  history: [Observation],
-  settings: [Knowledge],
-  best: Int,
-  setting: Int,
-) -> i128 {
-  proved require summarizes(problem, settings, history) and not history.is_empty()
-  proved require problem.is_sensible() and goal_metric < problem.metrics.size
-  proved require is_setting(problem, best) and is_setting(problem, setting)
+// limits.
+pub fn gain_over(survey: Survey, best: Int, setting: Int) -> i128 {
+  proved require is_setting(survey.problem, best) and is_setting(survey.problem, setting)
 
-  claim result == gain_of(problem, goal_metric, history, best, setting)
+  claim result == gain_of(survey.problem, survey.goal_metric, survey.history, best, setting)
 
-  (goal, measured) = (problem.goal, problem.metrics[goal_metric])
-  hoped = goal.best_case(measured.limit.narrow(settings[setting].outcomes[goal_metric]))
-  feared = goal.worst_case(measured.limit.narrow(settings[best].outcomes[goal_metric]))
+  (goal, measured) = (survey.problem.goal, survey.problem.metrics[survey.goal_metric])
+  hoped =
+    goal.best_case(measured.limit.narrow(survey.settings[setting].outcomes[survey.goal_metric]))
+  feared =
+    goal.worst_case(measured.limit.narrow(survey.settings[best].outcomes[survey.goal_metric]))
   if not goal.is_better(hoped, feared) { return 0 }
 
-  proof outcomes_are_bounded(problem, goal_metric, history, setting)
-  proof outcomes_are_bounded(problem, goal_metric, history, best)
-  min((hoped - feared).abs(), measured.max_change(problem.distances.between(best, setting)))
+  proof outcomes_are_bounded(survey.problem, survey.goal_metric, survey.history, setting)
+  proof outcomes_are_bounded(survey.problem, survey.goal_metric, survey.history, best)
+  min((hoped - feared).abs(), measured.max_change(survey.problem.distances.between(best, setting)))
 }
 
 // Whether each setting is outside the region, with a gain that's more than the margin.
-pub fn worth_reaching(
-  problem: Problem,
-  goal_metric: Size,
-  history: [Observation],
-  settings: [Knowledge],
-  best: Int,
-  margin: i128,
-) -> List<Bool> {
-  proved require summarizes(problem, settings, history) and not history.is_empty()
-  proved require problem.is_sensible() and goal_metric < problem.metrics.size
-  proved require is_setting(problem, best)
+pub fn worth_reaching(survey: Survey, best: Int, margin: i128) -> List<Bool> {
+  proved require is_setting(survey.problem, best)
 
-  claim result.size == settings.size
-  claim every setting, known in settings {
+  claim result.size == survey.settings.size
+  claim every setting, known in survey.settings {
     result[setting]
-      == (not known.is_safe() and gain_of(problem, goal_metric, history, best, setting) > margin)
+      == (not known.is_safe()
+        and gain_of(survey.problem, survey.goal_metric, survey.history, best, setting) > margin)
   }
 
-  List.filled_by(settings.size, setting => {
-    not settings[setting].is_safe()
-      and gain_over(problem, goal_metric, history, settings, best, setting) > margin
+  List.filled_by(survey.settings.size, setting => {
+    not survey.settings[setting].is_safe() and gain_over(survey, best, setting) > margin
   })
 }
 
 // Whether some safe setting with trials left has a gain that's more than the margin.
-pub fn offers_improvement(
-  problem: Problem,
-  goal_metric: Size,
-  history: [Observation],
-  settings: [Knowledge],
-  best: Int,
-  margin: i128,
-) -> Bool {
-  proved require summarizes(problem, settings, history) and not history.is_empty()
-  proved require problem.is_sensible() and goal_metric < problem.metrics.size
-  proved require is_setting(problem, best)
+pub fn offers_improvement(survey: Survey, best: Int, margin: i128) -> Bool {
+  proved require is_setting(survey.problem, best)
 
-  claim result == has_improvement(problem, goal_metric, history, settings, best, margin)
+  claim result == has_improvement(survey, best, margin)
 
-  for setting, known in settings {
-    if known.is_available(problem)
-        and gain_over(problem, goal_metric, history, settings, best, setting) > margin {
+  for setting, known in survey.settings {
+    if known.is_available(survey.problem) and gain_over(survey, best, setting) > margin {
       return true
     }
   }
@@ -81,16 +55,10 @@ pub fn offers_improvement(
   false
 }
 
-pub spec fn has_improvement(
-  problem: Problem,
-  goal_metric: Int,
-  history: [Observation],
-  settings: [Knowledge],
-  best: Int,
-  margin: i128,
-) -> Bool {
-  any setting, known in settings {
-    known.is_available(problem) and gain_of(problem, goal_metric, history, best, setting) > margin
+pub spec fn has_improvement(survey: Survey, best: Int, margin: i128) -> Bool {
+  any setting, known in survey.settings {
+    known.is_available(survey.problem)
+      and gain_of(survey.problem, survey.goal_metric, survey.history, best, setting) > margin
   }
 }
 

@@ -7,7 +7,8 @@ fn gains(problem: Problem, reading: Int) -> List<i128> {
   history = [seen(0, [reading])]
   var settings = initial_knowledge(problem)
   for setting in 0..settings.size { settings[setting].learn(problem, setting, history) }
-  List.filled_by(settings.size, setting => gain_over(problem, 0, history, settings, 0, setting))
+  survey = Survey.new(problem, 0, settings, history)
+  List.filled_by(settings.size, setting => gain_over(survey, 0, setting))
 }
 
 test "a gain is limited by the slope, and by the goal's own limit" {

@@ -121,21 +121,6 @@ pub fn find_best(problem: Problem, goal_metric: Size, settings: [Knowledge]) -> 
   best
 }
 
-// A place in the order of promise: the best best case goes first, and then the lowest setting.
-pub type Rank = (i128, Int)
-
-// Outcomes only narrow, so a setting's rank never gets earlier.
-pub fn rank(problem: Problem, goal_metric: Size, settings: [Knowledge], setting: Int) -> Rank {
-  proved require covers(problem, settings) and goal_metric < problem.metrics.size
-  proved require 0 <= setting < settings.size
-
-  claim result == rank_of(problem, goal_metric, settings, setting)
-
-  // Subtracting from -1 reverses the order, and unlike negating, can't overflow.
-  hoped = problem.goal.best_case(settings[setting].outcomes[goal_metric])
-  (if problem.goal is :maximize(_) { -1 - hoped } else { hoped }, setting)
-}
-
 // Whether a trial of this setting could vouch for one at this distance.
 pub fn Knowledge.could_vouch(self, problem: Problem, distance: Int) -> Bool {
   proved require @outcomes.size == problem.metrics.size
@@ -215,17 +200,6 @@ spec fn Knowledge.is_contender(self) -> Bool {
 spec fn Knowledge.worst_score(self, problem: Problem, goal_metric: Int) -> Int {
   outcomes = @outcomes.get(goal_metric) else return 0
   if problem.goal is :maximize(_) { outcomes.low } else { -outcomes.high }
-}
-
-pub spec fn rank_of(
-  problem: Problem,
-  goal_metric: Int,
-  settings: [Knowledge],
-  setting: Int,
-) -> Rank {
-  known = settings.get(setting) else return (0, setting)
-  outcomes = known.outcomes.get(goal_metric) else return (0, setting)
-  (if problem.goal is :maximize(_) { -1 - outcomes.high } else { outcomes.low }, setting)
 }
 
 pub spec fn Knowledge.may_vouch(self, problem: Problem, distance: Int) -> Bool {

@@ -42,17 +42,17 @@ fn Explorer.expansion(self, rules: Rules) -> Proposal? {
     // The summaries say the same as the history about what may be tried, and in what order.
     prove every other, known in @settings {
       known.is_available(@problem) == @may_try_under(other, :no_budget)
-        and rank_of(@problem, @goal_metric, @settings, other).0
+        and @survey().rank_of(other).0
           == -@best_score(other) - if @problem.goal is :maximize(_) { 1 } else { 0 }
     }
 
     // There's no improvement, so the search is up to date, and it looked for the right pairs.
     prove @best is some(best)
       and @cutoffs.margin is some(margin)
-      and not has_improvement(@problem, @goal_metric, @history, @settings, best, margin)
+      and not has_improvement(@survey(), best, margin)
     prove every from in 0..@settings.size {
       every to in 0..@settings.size {
-        (@shortlist is some(kept) and kept.may_expand(@problem, @settings, from, to))
+        (@shortlist is some(kept) and kept.may_expand(@survey(), from, to))
           == (@may_try_under(from, :no_budget) and @may_aim_at(from, to, rules))
       }
     }
@@ -82,6 +82,7 @@ fn Explorer.propose(self, setting: Int, purpose: Purpose) -> Proposal {
 
 // The candidate whose best case is best, or the lowest of those that tie.
 fn Explorer.most_promising(self, candidates: [Int]) -> Int? {
+  proved require @best is not none
   proved require every setting in candidates { 0 <= setting < @settings.size }
 
   claim if result is some(chosen) { candidates.has(chosen) } else { candidates.is_empty() }
@@ -89,7 +90,7 @@ fn Explorer.most_promising(self, candidates: [Int]) -> Int? {
     every other in candidates { @outranks(chosen, other) }
   }
 
-  candidates.min_by(setting => rank(@problem, @goal_metric, @settings, setting))
+  candidates.min_by(setting => @survey().rank(setting))
 }
 
 // The safe settings that have trials left.
@@ -151,7 +152,7 @@ fn Explorer.gain(self, setting: Int, best: Recommendation) -> i128 {
 
   claim result == gain_of(@problem, @goal_metric, @history, best.setting, setting)
 
-  gain_over(@problem, @goal_metric, @history, @settings, best.setting, setting)
+  gain_over(@survey(), best.setting, setting)
 }
 
 fn Explorer.move_toward(self, take wanted: Proposal, stride: Int) -> Move {
