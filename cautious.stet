@@ -14,7 +14,7 @@ import ./contradiction
 import ./cutoffs { Rules }
 import ./distances
 import ./gain { gain_over, has_improvement, offers_improvement, worth_reaching }
-import ./knowledge { Knowledge, find_best, initial_knowledge, is_best }
+import ./knowledge { Knowledge, initial_knowledge, is_best }
 import ./meaning {
   ceiling, distance_of, floor, gain_of, gets_nearest, is_consistent, is_first_voucher, is_in_region,
   is_observation, is_on_the_way, is_ruled_out, is_too_high, is_too_low, limit_of,
@@ -153,7 +153,7 @@ export fn Explorer.observe(edit self, setting: Int, readings: [Int]) fails BadOb
   @history.push(observation)
   for other in 0..@settings.size { @settings[other].learn(@problem, other, @history) }
   survey = Survey.new(@problem, @goal_metric, @settings, @history)
-  @best = find_best(@problem, @goal_metric, @settings)
+  @best = survey.find_best()
 
   // Learning makes no new targets, so those that were passed stay passed. An importer proves this
   // function again, without proofs/found, and its search can run out if it has to discover that.

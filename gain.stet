@@ -1,8 +1,6 @@
 // How much a setting could beat the recommendation by.
 
-import ./distances { distance_fits }
-import ./meaning { ceiling, change, floor, gain_of, is_observation, is_setting }
-import ./problem { Observation, Problem }
+import ./meaning { gain_of, is_setting }
 import ./survey { Survey }
 
 // The most by which a setting could beat the best one, in the goal's units, if it's within the
@@ -12,16 +10,11 @@ pub fn gain_over(survey: Survey, best: Int, setting: Int) -> i128 {
 
   claim result == gain_of(survey.problem, survey.goal_metric, survey.history, best, setting)
 
-  (goal, measured) = (survey.problem.goal, survey.problem.metrics[survey.goal_metric])
-  hoped =
-    goal.best_case(measured.limit.narrow(survey.settings[setting].outcomes[survey.goal_metric]))
-  feared =
-    goal.worst_case(measured.limit.narrow(survey.settings[best].outcomes[survey.goal_metric]))
-  if not goal.is_better(hoped, feared) { return 0 }
-
-  proof outcomes_are_bounded(survey.problem, survey.goal_metric, survey.history, setting)
-  proof outcomes_are_bounded(survey.problem, survey.goal_metric, survey.history, best)
-  min((hoped - feared).abs(), measured.max_change(survey.problem.distances.between(best, setting)))
+  (problem, metric) = (survey.problem, survey.problem.metrics[survey.goal_metric])
+  hoped = problem.goal.scores(metric.limit.narrow(survey.outcomes(setting))).high
+  feared = problem.goal.scores(metric.limit.narrow(survey.outcomes(best))).low
+  if hoped <= feared { return 0 }
+  min(hoped - feared, metric.max_change(problem.distances.between(best, setting)))
 }
 
 // Whether each setting is outside the region, with a gain that's more than the margin.
@@ -60,21 +53,4 @@ pub spec fn has_improvement(survey: Survey, best: Int, margin: i128) -> Bool {
     known.is_available(survey.problem)
       and gain_of(survey.problem, survey.goal_metric, survey.history, best, setting) > margin
   }
-}
-
-// One observation is enough to make the difference of two outcomes fit in an i128, though only
-// just.
-proof fn outcomes_are_bounded(problem: Problem, metric: Int, history: [Observation], setting: Int) {
-  require problem.is_sensible() and 0 <= metric < problem.metrics.size
-  require not history.is_empty() and is_observation(problem, history[history.size - 1])
-  require is_setting(problem, setting)
-
-  claim floor(problem, metric, history, setting) >= -(1 << 126)
-  claim ceiling(problem, metric, history, setting) < 1 << 126
-
-  from = history[history.size - 1].setting
-  distance_fits(problem.distances, from, setting)
-
-  // This leaves just enough room below 2^126 for a reading and its noise.
-  prove change(problem, metric, from, setting) <= Int.max_value() * Int.max_value()
 }

@@ -1,5 +1,6 @@
 import ./knowledge { initial_knowledge }
 import ./metric { Limit, Metric }
+import ./problem { Problem }
 import ./tests/samples { heat, row, seen }
 
 // Each setting's gain over setting 0, which gave this reading of the only metric.

@@ -94,33 +94,6 @@ pub fn Knowledge.could_read(self, problem: Problem, readings: [Int]) -> Bool {
   true
 }
 
-// Of the safe settings that have been tried, the one whose worst case is best.
-pub fn find_best(problem: Problem, goal_metric: Size, settings: [Knowledge]) -> Size? {
-  proved require covers(problem, settings) and goal_metric < problem.metrics.size
-
-  claim is_best(problem, goal_metric, settings, result)
-
-  goal = problem.goal
-  var best: Size? = none
-  for setting, known in settings {
-    // This is the best of the settings that have been looked at.
-    invariant is_best(problem, goal_metric, settings[..setting], best)
-
-    if known.trials == 0 or not known.is_safe() { continue }
-    if best is some(leader)
-        and not goal.is_better(
-          goal.worst_case(known.outcomes[goal_metric]),
-          goal.worst_case(settings[leader].outcomes[goal_metric]),
-        ) {
-      continue
-    }
-
-    best = setting
-  }
-
-  best
-}
-
 // Whether a trial of this setting could vouch for one at this distance.
 pub fn Knowledge.could_vouch(self, problem: Problem, distance: Int) -> Bool {
   proved require @outcomes.size == problem.metrics.size

@@ -20,24 +20,13 @@ pub data Problem {
 // The name of the metric to improve.
 pub type Goal = maximize(Text) | minimize(Text)
 
-internal fn Goal.is_better(self, outcome: i128, than: i128) -> Bool {
-  match self {
-    :maximize(_) => outcome > than
-    :minimize(_) => outcome < than
-  }
-}
+// A score is an outcome that's signed so that more is better, whichever way the goal goes.
+internal fn Goal.scores(self, outcomes: Interval) -> Interval {
+  proved require outcomes.low > i128.min_value() and outcomes.high > i128.min_value()
 
-internal fn Goal.best_case(self, outcomes: Interval) -> i128 {
   match self {
-    :maximize(_) => outcomes.high
-    :minimize(_) => outcomes.low
-  }
-}
-
-internal fn Goal.worst_case(self, outcomes: Interval) -> i128 {
-  match self {
-    :maximize(_) => outcomes.low
-    :minimize(_) => outcomes.high
+    :maximize(_) => outcomes
+    :minimize(_) => Interval { low: -outcomes.high, high: -outcomes.low }
   }
 }
 

@@ -1,6 +1,9 @@
 // What's known of every setting, and the order of merit that the goal puts them in.
 
-import ./knowledge { Knowledge, summarizes }
+import ./distances { distance_fits }
+import ./knowledge { Knowledge, is_best, summarizes }
+import ./meaning { ceiling, change, floor, is_observation, is_setting }
+import ./metric { Interval }
 import ./problem { Observation, Problem }
 
 // A view of an exploration that has had at least one observation. It only borrows what it holds, so
@@ -13,6 +16,7 @@ pub type Survey {
 }
   claim @problem.is_sensible() and @goal_metric < @problem.metrics.size
   claim not @history.is_empty() and summarizes(@problem, @settings, @history)
+  claim every known in @settings { is_bounded(known.outcomes[@goal_metric]) }
 
 pub fn Survey.new(
   problem: Problem,
@@ -23,7 +27,40 @@ pub fn Survey.new(
   proved require problem.is_sensible() and goal_metric < problem.metrics.size
   proved require not history.is_empty() and summarizes(problem, settings, history)
 
+  prove every setting, known in settings { is_bounded(known.outcomes[goal_metric]) } by {
+    outcomes_are_bounded(problem, goal_metric, history, setting)
+  }
+
   Survey { problem, goal_metric, settings, history: proof_only(history) }
+}
+
+// Where the true outcome of the goal's metric lies.
+pub fn Survey.outcomes(self, setting: Int) -> Interval {
+  proved require 0 <= setting < @settings.size
+
+  @settings[setting].outcomes[@goal_metric]
+}
+
+// Of the safe settings that have been tried, the one whose worst case is best.
+pub fn Survey.find_best(self) -> Size? {
+  claim is_best(@problem, @goal_metric, @settings, result)
+
+  goal = @problem.goal
+  var best: Size? = none
+  for setting, known in @settings {
+    // This is the best of the settings that have been looked at.
+    invariant is_best(@problem, @goal_metric, @settings[..setting], best)
+
+    if known.trials == 0 or not known.is_safe() { continue }
+    if best is some(leader)
+        and goal.scores(@outcomes(setting)).low <= goal.scores(@outcomes(leader)).low {
+      continue
+    }
+
+    best = setting
+  }
+
+  best
 }
 
 // A place in the order of promise: the best best case goes first, and then the lowest setting.
@@ -35,13 +72,35 @@ pub fn Survey.rank(self, setting: Int) -> Rank {
 
   claim result == @rank_of(setting)
 
-  // Subtracting from -1 reverses the order, and unlike negating, can't overflow.
-  hoped = @problem.goal.best_case(@settings[setting].outcomes[@goal_metric])
-  (if @problem.goal is :maximize(_) { -1 - hoped } else { hoped }, setting)
+  (-@problem.goal.scores(@outcomes(setting)).high, setting)
 }
 
 pub spec fn Survey.rank_of(self, setting: Int) -> Rank {
   known = @settings.get(setting) else return (0, setting)
   outcomes = known.outcomes.get(@goal_metric) else return (0, setting)
-  (if @problem.goal is :maximize(_) { -1 - outcomes.high } else { outcomes.low }, setting)
+  (if @problem.goal is :maximize(_) { -outcomes.high } else { outcomes.low }, setting)
+}
+
+// Whether the ends can be negated, and the difference of two fits in an i128, though only just.
+spec fn is_bounded(outcomes: Interval) -> Bool {
+  -(1 << 126) <= outcomes.low <= Int.max_value() and Int.min_value() <= outcomes.high < 1 << 126
+}
+
+// One observation is enough to bound every outcome.
+proof fn outcomes_are_bounded(problem: Problem, metric: Int, history: [Observation], setting: Int) {
+  require problem.is_sensible() and 0 <= metric < problem.metrics.size
+  require not history.is_empty() and every seen in history { is_observation(problem, seen) }
+  require is_setting(problem, setting)
+
+  claim -(1 << 126) <= floor(problem, metric, history, setting) <= Int.max_value()
+  claim Int.min_value() <= ceiling(problem, metric, history, setting) < 1 << 126
+
+  from = history[history.size - 1].setting
+  distance_fits(problem.distances, from, setting)
+
+  // This leaves just enough room below 2^126 for a reading and its noise.
+  prove 0 <= change(problem, metric, from, setting) <= Int.max_value() * Int.max_value()
+  if history.size > 1 {
+    outcomes_are_bounded(problem, metric, history[..history.size - 1], setting)
+  }
 }

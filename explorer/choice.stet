@@ -42,8 +42,7 @@ fn Explorer.expansion(self, rules: Rules) -> Proposal? {
     // The summaries say the same as the history about what may be tried, and in what order.
     prove every other, known in @settings {
       known.is_available(@problem) == @may_try_under(other, :no_budget)
-        and @survey().rank_of(other).0
-          == -@best_score(other) - if @problem.goal is :maximize(_) { 1 } else { 0 }
+        and @survey().rank_of(other).0 == -@best_score(other)
     }
 
     // There's no improvement, so the search is up to date, and it looked for the right pairs.
