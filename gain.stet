@@ -33,16 +33,28 @@ pub fn worth_reaching(survey: Survey, best: Int, margin: i128) -> List<Bool> {
   })
 }
 
-// Whether some safe setting with trials left has a gain that's more than the margin.
+// Whether a setting is available, with a gain that's more than the margin.
+pub fn is_improvement(
+  survey: Survey,
+  best: Int,
+  setting: Int,
+  margin: i128,
+  has_cap: Bool,
+) -> Bool {
+  proved require is_setting(survey.problem, best) and is_setting(survey.problem, setting)
+
+  survey.settings[setting].is_available(survey.problem, has_cap)
+    and gain_over(survey, best, setting) > margin
+}
+
+// This stops at the first improvement, so it's quicker than listing them.
 pub fn offers_improvement(survey: Survey, best: Int, margin: i128) -> Bool {
   proved require is_setting(survey.problem, best)
 
   claim result == has_improvement(survey, best, margin)
 
-  for setting, known in survey.settings {
-    if known.is_available(survey.problem) and gain_over(survey, best, setting) > margin {
-      return true
-    }
+  for setting in 0..survey.settings.size {
+    if is_improvement(survey, best, setting, margin, has_cap: true) { return true }
   }
 
   false

@@ -56,9 +56,9 @@ pub fn Knowledge.learn(edit self, problem: Problem, setting: Int, history: [Obse
 
 pub fn Knowledge.is_safe(self) -> Bool { @is_declared_safe or @voucher is not none }
 
-// Whether the setting is safe and has trials left.
-pub fn Knowledge.is_available(self, problem: Problem) -> Bool {
-  @is_safe() and @trials < problem.trials_per_setting
+// Whether the setting is safe and has trials left, which it always does if there's no cap on them.
+pub fn Knowledge.is_available(self, problem: Problem, has_cap: Bool = true) -> Bool {
+  @is_safe() and (not has_cap or @trials < problem.trials_per_setting)
 }
 
 // Whether no observation puts a metric wholly beyond its limit. Each end of an interval comes from

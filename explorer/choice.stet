@@ -97,8 +97,7 @@ fn Explorer.available(self, rules: Rules) -> List<Int> {
   claim every other: Int { result.has(other) == @may_try_under(other, rules) }
 
   if @is_held_by_budget(rules) { return [] }
-  if not rules.has_cap { return @safe_settings() }
-  @safe_settings().filter(setting => @settings[setting].is_available(@problem))
+  @safe_settings().filter(setting => @settings[setting].is_available(@problem, rules.has_cap))
 }
 
 // Those of them that could enlarge the region.
@@ -131,27 +130,22 @@ fn Explorer.improvements(self, best: Recommendation, rules: Rules) -> List<Int> 
       == (@may_try_under(other, rules) and @may_beat_under(other, best.setting, rules))
   }
 
-  available = @available(rules)
+  if @is_held_by_budget(rules) { return [] }
+  survey = @survey()
   margin = if rules.has_margin { @cutoffs.margin else 0 } else { 0 }
   var found = List<Int>()
-  for at, setting in available {
+  for setting in 0..@settings.size {
     invariant every other: Int {
       found.has(other)
-        == (available[..at].has(other) and @may_beat_under(other, best.setting, rules))
+        == (other < setting
+          and @may_try_under(other, rules)
+          and @may_beat_under(other, best.setting, rules))
     }
 
-    if @gain(setting, best) > margin { found.push(setting) }
+    if is_improvement(survey, best.setting, setting, margin, rules.has_cap) { found.push(setting) }
   }
 
   found
-}
-
-fn Explorer.gain(self, setting: Int, best: Recommendation) -> i128 {
-  proved require @justifies(best) and 0 <= setting < @settings.size
-
-  claim result == gain_of(@problem, @goal_metric, @history, best.setting, setting)
-
-  gain_over(@survey(), best.setting, setting)
 }
 
 fn Explorer.move_toward(self, take wanted: Proposal, stride: Int) -> Move {

@@ -22,10 +22,11 @@ fn Explorer.largest_gain(self, best: Recommendation, scope: Scope) -> Gain {
 
   claim @is_largest(result, best.setting, scope)
 
+  survey = @survey()
   var largest = Gain { amount: 0, setting: none }
   for setting in 0..@settings.size {
     if not @includes(scope, setting) { continue }
-    amount = @gain(setting, best)
+    amount = gain_over(survey, best.setting, setting)
     if amount > largest.amount { largest = Gain { amount, setting } }
   }
 
