@@ -25,7 +25,7 @@ import ./problem
 import ./shortlist { Expansion, Shortlist }
 import ./strides { find_stepping_stone }
 import ./survey { Survey }
-import ./targets { advance_targets, is_next_target, is_target, may_reach }
+import ./targets { advance_targets, is_next_target, may_bring_in, may_reach }
 
 pub type Problem = problem.Problem
 pub type Goal = problem.Goal
@@ -81,7 +81,7 @@ pub type Explorer {
   }
   claim if @shortlist is some(kept) and @cutoffs.margin is some(margin) and @best is some(best) {
     every setting, known in @settings {
-      kept.wanted[setting]
+      kept.is_listed[setting]
         == (not known.is_safe()
           and gain_of(@problem, @goal_metric, @history, best, setting) > margin)
     }
@@ -172,9 +172,9 @@ export fn Explorer.observe(edit self, setting: Int, readings: [Int]) fails BadOb
 
   advance_targets(edit @targets, @problem, @settings)
   if @cutoffs.margin is some(margin) and @best is some(best) {
-    wanted = worth_reaching(survey, best, margin)
+    is_listed = worth_reaching(survey, best, margin)
     var kept = @shortlist.take() else Shortlist.new(@settings.size)
-    kept.update(survey, wanted)
+    kept.relist(survey, is_listed)
 
     // The search is made here because `next` couldn't keep the dead ends that it finds.
     if @stopped_by is none and not offers_improvement(survey, best, margin) {

@@ -1,5 +1,6 @@
-// Remembers which dead ends could vouch for which targets, whatever the recommendation is. Keeping
-// every pair would take too much memory, so a target only keeps the earliest rank that reaches it.
+// Remembers which dead ends could reach which targets, whatever the recommendation is. Keeping
+// every pair would take too much memory, so a target only keeps the earliest rank that may reach
+// it. shortlist.stet says what this is for.
 
 import ./survey { Rank, Survey }
 import ./targets { could_reach, may_reach }
@@ -7,123 +8,124 @@ import ./targets { could_reach, may_reach }
 // This comes after the rank of every setting.
 pub const last_rank: Rank = (i128.max_value(), Int.max_value())
 
-// How often a setting has come to be wanted.
-pub type Demand = not_yet | once | again
+// How often a setting has been put on the shortlist.
+pub type Listings = not_yet | once | again
 
 pub data Chart {
   // For each setting, whether it has ever been a dead end.
-  is_source: List<Bool>,
-  // For each setting, whether it's wanted, or is outside the region and has come back before. Most
-  // that are dropped never come back, so comparing new sources with those would be a waste.
-  is_target: List<Bool>,
-  demands: List<Demand>,
-  // No source that ranks before a target's front has a trial left that could vouch for it. Ranks
-  // only get later and outcomes only narrow, so no observation makes that untrue.
-  fronts: List<Rank>,
+  has_dead_end: List<Bool>,
+  // For each setting, whether it's listed, or is outside the region and has come back before. Most
+  // that are dropped never come back, so comparing new dead ends with those would be a waste.
+  has_target: List<Bool>,
+  listings: List<Listings>,
+  // For each target, a rank before which no dead end has a trial left that could vouch for it.
+  // Ranks only get later and outcomes only narrow, so no observation makes that untrue.
+  earliest: List<Rank>,
 }
 
 pub fn Chart.new(count: Size) -> Chart {
   Chart {
-    is_source: List.filled(count, false),
-    is_target: List.filled(count, false),
-    demands: List.filled(count, Demand.not_yet),
-    fronts: List.filled(count, last_rank),
+    has_dead_end: List.filled(count, false),
+    has_target: List.filled(count, false),
+    listings: List.filled(count, Listings.not_yet),
+    earliest: List.filled(count, last_rank),
   }
 }
 
-// Compares each source with the wanted settings that weren't targets.
-pub fn Chart.add_targets(edit self, survey: Survey, wanted: [Bool]) {
-  proved require @is_right(survey) and wanted.size == survey.settings.size
+// Adds the listed targets that the chart doesn't have, and compares each dead end with them.
+pub fn Chart.add_targets(edit self, survey: Survey, is_listed: [Bool]) {
+  proved require @is_right(survey) and is_listed.size == survey.settings.size
 
-  claim @is_right(survey) and @is_source == old @is_source
-  claim every target, is_wanted in wanted {
-    if is_wanted { @is_target[target] }
+  claim @is_right(survey) and @has_dead_end == old @has_dead_end
+  claim every target in 0..is_listed.size {
+    if is_listed[target] { @has_target[target] }
   }
 
-  added = only_in(wanted, @is_target)
-  for source in 0..survey.settings.size {
+  added = only_in(is_listed, @has_target)
+  for dead_end in 0..survey.settings.size {
     invariant @is_right(survey)
-    invariant every done in 0..source {
+    invariant every done in 0..dead_end {
       every target in added {
-        if @is_source[done] { @allows(survey, done, target) }
+        if @has_dead_end[done] { @allows_for(survey, done, target) }
       }
     }
 
-    if @is_source[source] { @compare(survey, source, added) }
+    if @has_dead_end[dead_end] { @compare(survey, dead_end, added) }
   }
 
   for target in added {
-    @demands[target] = if @demands[target] is :not_yet { :once } else { :again }
+    @listings[target] = if @listings[target] is :not_yet { :once } else { :again }
   }
 
-  @is_target = List.filled_by(survey.settings.size, target => {
-    may_return = @demands[target] is :again and not survey.settings[target].is_safe()
-    wanted[target] or (@is_target[target] and may_return)
+  @has_target = List.filled_by(survey.settings.size, target => {
+    may_return = @listings[target] is :again and not survey.settings[target].is_safe()
+    is_listed[target] or (@has_target[target] and may_return)
   })
 }
 
-// Adds a dead end, which can't vouch for any target but these.
-pub fn Chart.add_source(edit self, survey: Survey, source: Int, targets: [Int]) {
+// Adds a dead end, which can't reach any of the chart's targets but these.
+pub fn Chart.add_dead_end(edit self, survey: Survey, dead_end: Int, targets: [Int]) {
   proved require @is_right(survey)
-  proved require 0 <= source < survey.settings.size and survey.settings[source].is_safe()
+  proved require 0 <= dead_end < survey.settings.size and survey.settings[dead_end].is_safe()
   proved require every target in targets { 0 <= target < survey.settings.size }
   proved require every target in 0..survey.settings.size {
-    if @is_target[target] and may_reach(survey.problem, survey.settings, source, target) {
+    if @has_target[target] and may_reach(survey.problem, survey.settings, dead_end, target) {
       targets.has(target)
     }
   }
 
   claim @is_right(survey)
 
-  @compare(survey, source, targets)
-  @is_source[source] = true
+  @compare(survey, dead_end, targets)
+  @has_dead_end[dead_end] = true
 }
 
-fn Chart.compare(edit self, survey: Survey, source: Int, targets: [Int]) {
-  proved require @fronts.size == survey.settings.size and 0 <= source < survey.settings.size
+// Brings each target's earliest rank forward to that of the dead end, if it's in reach.
+fn Chart.compare(edit self, survey: Survey, dead_end: Int, targets: [Int]) {
+  proved require @earliest.size == survey.settings.size and 0 <= dead_end < survey.settings.size
   proved require every target in targets { 0 <= target < survey.settings.size }
 
-  claim every target, front in @fronts { front <= (old @fronts)[target] }
-  claim every target in targets { @allows(survey, source, target) }
+  claim every target, earliest in @earliest { earliest <= (old @earliest)[target] }
+  claim every target in targets { @allows_for(survey, dead_end, target) }
 
-  place = survey.rank(source)
+  rank = survey.rank(dead_end)
   for target in targets {
-    if could_reach(survey.problem, survey.settings, source, target) and place < @fronts[target] {
-      @fronts[target] = place
+    if could_reach(survey.problem, survey.settings, dead_end, target) and rank < @earliest[target] {
+      @earliest[target] = rank
     }
   }
 }
 
-// The wanted targets that some source may reach, each after its front, and in that order.
-pub fn Chart.by_front(self, wanted: [Bool]) -> List<(Rank, Int)> {
-  proved require wanted.size == @fronts.size
+// The listed targets that some dead end may reach, each after its earliest rank, and in that order.
+pub fn Chart.by_earliest(self, is_listed: [Bool]) -> List<(Rank, Int)> {
+  proved require is_listed.size == @earliest.size
 
   claim result.is_sorted()
-  claim every entry in result { 0 <= entry.1 < wanted.size and wanted[entry.1] }
+  claim every entry in result { 0 <= entry.1 < is_listed.size and is_listed[entry.1] }
 
-  claim every target, front in @fronts {
-    if wanted[target] and front != last_rank { result.has((front, target)) }
+  claim every target, earliest in @earliest {
+    if is_listed[target] and earliest != last_rank { result.has((earliest, target)) }
   }
 
   var entries = List<(Rank, Int)>()
-  for target, front in @fronts {
-    if wanted[target] and front != last_rank { entries.push((front, target)) }
+  for target, earliest in @earliest {
+    if is_listed[target] and earliest != last_rank { entries.push((earliest, target)) }
   }
 
   entries.sort()
   entries
 }
 
-// Records that no source which ranks before this place could vouch for a wanted target.
-pub fn Chart.advance(edit self, wanted: [Bool], place: Rank) {
-  proved require wanted.size == @fronts.size
+// Records that no dead end before this rank could vouch for a listed target.
+pub fn Chart.rule_out_before(edit self, is_listed: [Bool], rank: Rank) {
+  proved require is_listed.size == @earliest.size
 
-  claim every target, front in @fronts {
-    front == (old @fronts)[target] or (wanted[target] and front == place)
+  claim every target, earliest in @earliest {
+    earliest == (old @earliest)[target] or (is_listed[target] and earliest == rank)
   }
 
-  for target, is_wanted in wanted {
-    if is_wanted and @fronts[target] < place { @fronts[target] = place }
+  for target in 0..is_listed.size {
+    if is_listed[target] and @earliest[target] < rank { @earliest[target] = rank }
   }
 }
 
@@ -144,24 +146,24 @@ pub fn only_in(these: [Bool], others: [Bool]) -> List<Int> {
   found
 }
 
-// Whether each source is safe, and every front allows for it.
+// Whether each dead end is safe, and every target's earliest rank allows for it.
 pub spec fn Chart.is_right(self, survey: Survey) -> Bool {
-  @is_source.size == survey.settings.size
-    and @is_target.size == survey.settings.size
-    and @demands.size == survey.settings.size
-    and @fronts.size == survey.settings.size
-    and every source, known in survey.settings {
-      if @is_source[source] {
+  @has_dead_end.size == survey.settings.size
+    and @has_target.size == survey.settings.size
+    and @listings.size == survey.settings.size
+    and @earliest.size == survey.settings.size
+    and every dead_end, known in survey.settings {
+      if @has_dead_end[dead_end] {
         known.is_safe() and every target in 0..survey.settings.size {
-          if @is_target[target] { @allows(survey, source, target) }
+          if @has_target[target] { @allows_for(survey, dead_end, target) }
         }
       }
     }
 }
 
-spec fn Chart.allows(self, survey: Survey, source: Int, target: Int) -> Bool {
-  if may_lead_to(survey, source, target) {
-    @fronts.get(target) is some(front) and front <= survey.rank_of(source)
+spec fn Chart.allows_for(self, survey: Survey, dead_end: Int, target: Int) -> Bool {
+  if may_lead_to(survey, dead_end, target) {
+    @earliest.get(target) is some(earliest) and earliest <= survey.rank_of(dead_end)
   }
 }
 

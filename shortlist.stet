@@ -1,44 +1,65 @@
 // Finds the expansion to propose under a margin.
+//
+// An expansion is a trial of a safe setting that could vouch for a target, which is a setting
+// outside the region. Comparing every such pair after each report would be too slow, so three
+// things remember what's been ruled out. Each is there for one kind of input, which test/speed/
+// tries.
+//
+// 1. `targets` (targets.stet) has the first target in each safe setting's reach. With no margin
+//    that's all that's needed, and with one it's where a search starts. It's for any problem with
+//    many settings, as in many_settings.tests.
+// 2. The shortlist has the targets whose gain is more than the margin, and the dead ends, which are
+//    the safe settings that can reach none of those. It's for a problem whose most promising
+//    settings are dead ends, which each report would otherwise search again, as in exploring.stet.
+// 3. The chart (chart.stet) has what's known of dead ends and targets even when they've stopped
+//    being so. A gain depends on the recommendation, so a target that was dropped from the
+//    shortlist can come back. It's for a recommendation that keeps moving, where each return would
+//    otherwise compare every dead end with that target again, as in rivals.stet and
+//    margin_cost.stet.
 
 import ./chart { Chart, last_rank, may_lead_to, only_in }
 import ./survey { Rank, Survey }
-import ./targets { could_reach, is_next_target, may_reach, next_wanted, unwanted_runs }
+import ./targets { could_reach, first_in_reach, gaps_after, is_next_target, may_reach }
 
 // The targets that a margin leaves. One that's dropped can come back when the recommendation moves
 // away from it, so a search of these can't just carry on from where it was.
 pub data Shortlist {
-  // For each setting, whether it's worth reaching.
-  wanted: List<Bool>,
-  // For each setting, whether a search has found that a trial of it could vouch for none of those.
-  dead_ends: List<Bool>,
-  // What's still known about a dead end once other targets are wanted.
+  // For each setting, whether it's outside the region, with a gain that's more than the margin.
+  is_listed: List<Bool>,
+  // For each setting, whether a search has found that it can reach none of those.
+  is_dead_end: List<Bool>,
+  // What's still known about a dead end once other targets are listed.
   chart: Chart,
 }
 
 pub fn Shortlist.new(count: Size) -> Shortlist {
   Shortlist {
-    wanted: List.filled(count, false),
-    dead_ends: List.filled(count, false),
+    is_listed: List.filled(count, false),
+    is_dead_end: List.filled(count, false),
     chart: Chart.new(count),
   }
 }
 
-// Outcomes only narrow, so the dead ends stay so, unless one may reach a setting that's newly
-// wanted.
-pub fn Shortlist.update(edit self, survey: Survey, take wanted: List<Bool>) {
-  proved require @is_right(survey) and wanted.size == survey.settings.size
+// Changes which targets are listed. Outcomes only narrow, so the dead ends stay so, unless one may
+// reach a target that's newly listed.
+pub fn Shortlist.relist(edit self, survey: Survey, take is_listed: List<Bool>) {
+  proved require @is_right(survey) and is_listed.size == survey.settings.size
 
-  claim @is_right(survey) and @wanted == old wanted
+  claim @is_right(survey) and @is_listed == old is_listed
 
-  @chart.add_targets(survey, wanted)
-  if only_in(wanted, @wanted).any(target => @chart.fronts[target] != last_rank) {
-    @dead_ends.fill(false)
+  @chart.add_targets(survey, is_listed)
+
+  // The chart doesn't say which dead ends may reach a target, so they're all forgotten. That's
+  // cheap, since the chart still has them. The next search compares each one only with the targets
+  // whose earliest rank it has reached, so most are marked again after comparing just two ranks.
+  if only_in(is_listed, @is_listed).any(target => @chart.earliest[target] != last_rank) {
+    @is_dead_end.fill(false)
   }
 
-  @wanted = wanted
+  @is_listed = is_listed
 }
 
-// A setting to try, and the lowest wanted one that it could vouch for.
+// A setting to try, and the lowest listed target that it could vouch for.
 pub data Expansion { setting: Int, target: Int }
 
 // Searches from each setting in order of promise, and marks the dead ends on the way.
@@ -46,58 +67,59 @@ pub fn Shortlist.search(edit self, survey: Survey, targets: [Size]) -> Expansion
   proved require @is_right(survey) and targets.size == survey.settings.size
   proved require every setting, known in survey.settings {
     if known.is_safe() {
-      not @wanted[setting]
+      not @is_listed[setting]
         and is_next_target(survey.problem, survey.settings, setting, 0, targets[setting])
     }
   }
 
-  claim @is_right(survey) and @wanted == old @wanted
+  claim @is_right(survey) and @is_listed == old @is_listed
   claim @is_first_expansion(survey, result)
 
   candidates = @candidates(survey, targets)
-  runs = unwanted_runs(@wanted)
-  charted = @chart.by_front(@wanted)
-  dropped = only_in(@chart.is_target, @wanted)
-  for at, place in candidates {
+  gaps = gaps_after(@is_listed)
+  reachable = @chart.by_earliest(@is_listed)
+  dropped = only_in(@chart.has_target, @is_listed)
+  for at, rank in candidates {
     invariant @is_right(survey)
-    invariant every passed in candidates[..at] { @dead_ends[passed.1] }
+    invariant every passed in candidates[..at] { @is_dead_end[passed.1] }
     invariant every other in 0..survey.settings.size {
-      if @chart.is_source[other] { (old @chart).is_source[other] or @dead_ends[other] }
+      if @chart.has_dead_end[other] { (old @chart).has_dead_end[other] or @is_dead_end[other] }
     }
 
-    (_, setting) = place
-    is_charted = @chart.is_source[setting]
-    if not is_charted or reaches_any(survey, place, charted) {
+    (_, setting) = rank
+    was_dead_end = @chart.has_dead_end[setting]
+    if not was_dead_end or reaches_any(survey, rank, reachable) {
       target =
-        next_wanted(survey.problem, survey.settings, @wanted, runs, setting, targets[setting])
+        first_in_reach(survey.problem, survey.settings, @is_listed, gaps, setting, targets[setting])
       if target < survey.settings.size {
-        @chart.advance(@wanted, place)
+        @chart.rule_out_before(@is_listed, rank)
         return Expansion { setting, target }
       }
     }
 
-    if not is_charted { @chart.add_source(survey, setting, dropped) }
+    if not was_dead_end { @chart.add_dead_end(survey, setting, dropped) }
 
-    @dead_ends[setting] = true
+    @is_dead_end[setting] = true
   }
 
-  @chart.advance(@wanted, last_rank)
+  @chart.rule_out_before(@is_listed, last_rank)
   none
 }
 
-// Whether the setting with this rank could vouch for one of the targets whose front it has reached.
-fn reaches_any(survey: Survey, place: Rank, charted: [(Rank, Int)]) -> Bool {
-  proved require 0 <= place.1 < survey.settings.size
-  proved require charted.is_sorted()
-    and every entry in charted { 0 <= entry.1 < survey.settings.size }
+// Whether the former dead end with this rank can reach one of the listed targets. It's only
+// compared with those whose earliest rank is no later than its own.
+fn reaches_any(survey: Survey, rank: Rank, reachable: [(Rank, Int)]) -> Bool {
+  proved require 0 <= rank.1 < survey.settings.size
+  proved require reachable.is_sorted()
+    and every entry in reachable { 0 <= entry.1 < survey.settings.size }
 
-  claim result == any entry in charted {
-    entry.0 <= place and may_reach(survey.problem, survey.settings, place.1, entry.1)
+  claim result == any entry in reachable {
+    entry.0 <= rank and may_reach(survey.problem, survey.settings, rank.1, entry.1)
   }
 
-  (_, setting) = place
-  for (front, target) in charted {
-    if front > place { return false }
+  (_, setting) = rank
+  for (earliest, target) in reachable {
+    if earliest > rank { return false }
     if could_reach(survey.problem, survey.settings, setting, target) { return true }
   }
 
@@ -106,7 +128,7 @@ fn reaches_any(survey: Survey, place: Rank, charted: [(Rank, Int)]) -> Bool {
 
 // The settings to search from, in order of promise.
 fn Shortlist.candidates(self, survey: Survey, targets: [Size]) -> List<Rank> {
-  proved require @dead_ends.size == survey.settings.size and targets.size == survey.settings.size
+  proved require @is_dead_end.size == survey.settings.size and targets.size == survey.settings.size
 
   claim result.is_sorted()
   claim every found in result {
@@ -117,13 +139,13 @@ fn Shortlist.candidates(self, survey: Survey, targets: [Size]) -> List<Rank> {
 
   claim every setting, known in survey.settings {
     if known.is_available(survey.problem) and targets[setting] < survey.settings.size {
-      @dead_ends[setting] or result.has(survey.rank_of(setting))
+      @is_dead_end[setting] or result.has(survey.rank_of(setting))
     }
   }
 
   var ranks = List<Rank>()
   for setting, known in survey.settings {
-    may_lead_on = targets[setting] < survey.settings.size and not @dead_ends[setting]
+    may_lead_on = targets[setting] < survey.settings.size and not @is_dead_end[setting]
     if may_lead_on and known.is_available(survey.problem) { ranks.push(survey.rank(setting)) }
   }
 
@@ -131,22 +153,22 @@ fn Shortlist.candidates(self, survey: Survey, targets: [Size]) -> List<Rank> {
   ranks
 }
 
-// Whether the chart has every dead end and wanted setting, and none of the first leads to the
+// Whether the chart has every dead end and listed target, and none of the first leads to the
 // second.
 pub spec fn Shortlist.is_right(self, survey: Survey) -> Bool {
-  @wanted.size == survey.settings.size
-    and @dead_ends.size == survey.settings.size
+  @is_listed.size == survey.settings.size
+    and @is_dead_end.size == survey.settings.size
     and @chart.is_right(survey)
     and every setting in 0..survey.settings.size {
-      (if @wanted[setting] { @chart.is_target[setting] })
-        and if @dead_ends[setting] {
-          @chart.is_source[setting]
+      (if @is_listed[setting] { @chart.has_target[setting] })
+        and if @is_dead_end[setting] {
+          @chart.has_dead_end[setting]
             and every target in 0..survey.settings.size { not @may_expand(survey, setting, target) }
         }
     }
 }
 
-// Whether this is the most promising expansion toward a wanted setting, or there's none.
+// Whether this is the most promising expansion toward a listed target, or there's none.
 pub spec fn Shortlist.is_first_expansion(self, survey: Survey, found: Expansion?) -> Bool {
   (if found is some(first) { @may_expand(survey, first.setting, first.target) })
     and every setting in 0..survey.settings.size {
@@ -161,5 +183,5 @@ pub spec fn Shortlist.is_first_expansion(self, survey: Survey, found: Expansion?
 }
 
 pub spec fn Shortlist.may_expand(self, survey: Survey, setting: Int, target: Int) -> Bool {
-  @wanted.get(target) == true and may_lead_to(survey, setting, target)
+  @is_listed.get(target) == true and may_lead_to(survey, setting, target)
 }

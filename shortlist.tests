@@ -1,9 +1,9 @@
 import ./knowledge { initial_knowledge }
 import ./problem { Problem }
-import ./tests/samples { heat, row, seen }
 import ./targets { advance_targets }
+import ./tests/samples { heat, row, seen }
 
-test "a dead end stays one, unless it can reach a setting that's newly wanted" {
+test "a dead end stays one, unless it can reach a target that's newly listed" {
   // A trial of setting 3 could vouch for those that are up to 2 away.
   problem = Problem { ..row(7, [heat]), known_safe: [3] }
   history = [seen(0, [110])]
@@ -15,16 +15,16 @@ test "a dead end stays one, unless it can reach a setting that's newly wanted" {
 
   before = bits(each(0, 1, 64, 65))
   for number in 0..128 {
-    wanted = bits(number)
-    first = [1, 2, 3, 4, 5].first_where(target => wanted[target]) else 7
-    expect next_wanted(problem, settings, wanted, unwanted_runs(wanted), 3, 0) == first
+    is_listed = bits(number)
+    first = [1, 2, 3, 4, 5].first_where(target => is_listed[target]) else 7
+    expect first_in_reach(problem, settings, is_listed, gaps_after(is_listed), 3, 0) == first
 
     var shortlist = Shortlist.new(7)
-    shortlist.update(survey, before)
-    expect shortlist.search(survey, targets) is none and shortlist.dead_ends[3]
+    shortlist.relist(survey, before)
+    expect shortlist.search(survey, targets) is none and shortlist.is_dead_end[3]
 
-    shortlist.update(survey, wanted)
-    expect shortlist.wanted == wanted and shortlist.dead_ends[3] == (first == 7)
+    shortlist.relist(survey, is_listed)
+    expect shortlist.is_listed == is_listed and shortlist.is_dead_end[3] == (first == 7)
   }
 }
 

@@ -1,13 +1,14 @@
-// Keeps track of what a trial of each safe setting could vouch for, so that no decision has to look
-// at every pair of settings.
+// Keeps each safe setting's first target, so that no decision has to look at every pair of
+// settings. A target is a setting outside the region, and it's in reach of a safe setting if a
+// trial there could vouch for it. shortlist.stet says how a margin builds on this.
 
 import ./knowledge { Knowledge, covers }
 import ./meaning { distance_of }
 import ./problem { Problem }
 
-// Moves each safe setting's target on to the first setting that a trial of it could add to the safe
-// region, or to the end. The region only grows and outcomes only narrow, so a target that's been
-// passed never needs a second look, and a whole exploration passes each pair of settings just once.
+// Moves each safe setting's target on to the first one that's in its reach, or to the end. The
+// region only grows and outcomes only narrow, so a target that's been passed never needs a second
+// look, and a whole exploration passes each pair of settings just once.
 pub fn advance_targets(edit targets: [Size], problem: Problem, settings: [Knowledge]) {
   require targets.size == settings.size
   proved require covers(problem, settings)
@@ -20,53 +21,54 @@ pub fn advance_targets(edit targets: [Size], problem: Problem, settings: [Knowle
     }
   }
 
-  wanted = settings.map(known => not known.is_safe())
-  runs = unwanted_runs(wanted)
+  is_outside = settings.map(known => not known.is_safe())
+  gaps = gaps_after(is_outside)
   for setting, known in settings {
     if known.is_safe() {
-      targets[setting] = next_wanted(problem, settings, wanted, runs, setting, targets[setting])
+      start = targets[setting]
+      targets[setting] = first_in_reach(problem, settings, is_outside, gaps, setting, start)
     }
   }
 }
 
-// For each setting, how many unwanted ones come straight after it. A search skips those in one
+// For each setting, how many unmarked ones come straight after it. A search skips those in one
 // step, so it takes no longer when the region is large.
-pub fn unwanted_runs(wanted: [Bool]) -> List<Size> {
-  claim are_unwanted_runs(wanted, result)
+pub fn gaps_after(is_marked: [Bool]) -> List<Size> {
+  claim are_gaps(is_marked, result)
 
-  var runs = List.filled(wanted.size, Size(0))
-  for at in reverse 1..wanted.size {
-    if not wanted[at] { runs[at - 1] = runs[at] + 1 }
+  var gaps = List.filled(is_marked.size, Size(0))
+  for at in reverse 1..is_marked.size {
+    if not is_marked[at] { gaps[at - 1] = gaps[at] + 1 }
   }
 
-  runs
+  gaps
 }
 
-// The first wanted setting from the start on that a trial could vouch for, or else the end.
-pub fn next_wanted(
+// The first marked target from the start on that's in the setting's reach, or else the end.
+pub fn first_in_reach(
   problem: Problem,
   settings: [Knowledge],
-  wanted: [Bool],
-  runs: [Size],
+  is_marked: [Bool],
+  gaps: [Size],
   setting: Int,
   start: Size,
 ) -> Size {
   proved require covers(problem, settings) and 0 <= setting < settings.size
-  proved require wanted.size == settings.size and are_unwanted_runs(wanted, runs)
+  proved require is_marked.size == settings.size and are_gaps(is_marked, gaps)
 
   claim result <= settings.size
   claim if result < settings.size {
-    wanted[result] and may_reach(problem, settings, setting, result)
+    is_marked[result] and may_reach(problem, settings, setting, result)
   }
 
   claim every passed in start..result {
-    not (wanted[passed] and may_reach(problem, settings, setting, passed))
+    not (is_marked[passed] and may_reach(problem, settings, setting, passed))
   }
 
   var target = start
   while target < settings.size {
-    if wanted[target] and could_reach(problem, settings, setting, target) { return target }
-    target += 1 + runs[target]
+    if is_marked[target] and could_reach(problem, settings, setting, target) { return target }
+    target += 1 + gaps[target]
   }
 
   settings.size
@@ -81,10 +83,10 @@ pub fn could_reach(problem: Problem, settings: [Knowledge], setting: Int, target
   settings[setting].could_vouch(problem, problem.distances.between(setting, target))
 }
 
-// Whether each setting is followed by at least as many unwanted ones as its run says.
-pub spec fn are_unwanted_runs(wanted: [Bool], runs: [Size]) -> Bool {
-  runs.size == wanted.size and every at, run in runs {
-    at + run < wanted.size and every after in at + 1..at + 1 + run { not wanted[after] }
+// Whether each setting is followed by at least as many unmarked ones as its gap says.
+pub spec fn are_gaps(is_marked: [Bool], gaps: [Size]) -> Bool {
+  gaps.size == is_marked.size and every at, gap in gaps {
+    at + gap < is_marked.size and every after in at + 1..at + 1 + gap { not is_marked[after] }
   }
 }
 
@@ -93,7 +95,13 @@ pub spec fn may_reach(problem: Problem, settings: [Knowledge], setting: Int, tar
     and here.may_vouch(problem, distance_of(problem.distances, setting, target))
 }
 
-pub spec fn is_target(problem: Problem, settings: [Knowledge], setting: Int, target: Int) -> Bool {
+// Whether the target is outside the region, and in the setting's reach.
+pub spec fn may_bring_in(
+  problem: Problem,
+  settings: [Knowledge],
+  setting: Int,
+  target: Int,
+) -> Bool {
   settings.get(target) is some(there)
     and not there.is_declared_safe
     and there.voucher is none
@@ -108,6 +116,6 @@ pub spec fn is_next_target(
   start: Int,
   found: Int,
 ) -> Bool {
-  (found == settings.size or is_target(problem, settings, setting, found))
-    and every passed in start..found { not is_target(problem, settings, setting, passed) }
+  (found == settings.size or may_bring_in(problem, settings, setting, found))
+    and every passed in start..found { not may_bring_in(problem, settings, setting, passed) }
 }

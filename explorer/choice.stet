@@ -62,7 +62,7 @@ fn Explorer.expansion(self, rules: Rules) -> Proposal? {
 
   prove every from in 0..@settings.size {
     every to in 0..@settings.size {
-      is_target(@problem, @settings, from, to) == @may_aim_at(from, to, rules)
+      may_bring_in(@problem, @settings, from, to) == @may_aim_at(from, to, rules)
     }
   }
 
