@@ -13,7 +13,7 @@ part explorer/answers, explorer/choice, explorer/outlook, explorer/terms
 import ./contradiction
 import ./cutoffs { Rules }
 import ./distances
-import ./gain { gain_over, has_improvement, is_improvement, offers_improvement, worth_reaching }
+import ./gain { gain_over, has_improvement, is_improvement }
 import ./knowledge { Knowledge, initial_knowledge, is_best }
 import ./meaning {
   ceiling, distance_of, floor, gain_of, gets_nearest, is_consistent, is_first_voucher, is_in_region,
@@ -22,10 +22,10 @@ import ./meaning {
 }
 import ./metric
 import ./problem
-import ./shortlist { Expansion, Shortlist }
+import ./shortlist { Shortlist }
 import ./strides { find_stepping_stone }
 import ./survey { Survey }
-import ./targets { advance_targets, is_next_target, may_bring_in, may_reach }
+import ./targets { advance_targets, are_first_targets, may_bring_in, may_reach }
 
 pub type Problem = problem.Problem
 pub type Goal = problem.Goal
@@ -54,10 +54,8 @@ pub type Explorer {
   // For each safe setting, the first one outside the region that a trial of it could vouch for, or
   // the number of settings if there's none.
   targets: List<Size>,
-  // This is kept once there's both a margin and a best setting.
+  // This is kept while there's a margin and a recommendation.
   shortlist: Shortlist? = none,
-  // What to propose under the margin. This is only up to date while there's no improvement.
-  shortlisted: Expansion? = none,
   // The first one that was found. After it, nothing is vouched for, proposed or recommended.
   stopped_by: Contradiction? = none,
 }
@@ -68,29 +66,11 @@ pub type Explorer {
   claim every setting, known in @settings { known.has_evidence_of(@problem, setting, @history) }
   claim every setting, known in @settings { known.has_results_of(@problem, setting, @history) }
   claim is_best(@problem, @goal_metric, @settings, @best)
-  claim @targets.size == @settings.size and every setting, known in @settings {
-    if known.is_safe() {
-      is_next_target(@problem, @settings, setting, 0, @targets[setting])
-    } else {
-      @targets[setting] == 0
-    }
-  }
-  claim (@shortlist is not none) == (@cutoffs.margin is not none and @best is not none)
-  claim if @shortlist is some(kept) {
-    kept.is_right(Survey.new(@problem, @goal_metric, @settings, @history))
-  }
+  claim are_first_targets(@problem, @settings, @targets)
+  claim (@shortlist is not none)
+    == (@cutoffs.margin is not none and @best is not none and @stopped_by is none)
   claim if @shortlist is some(kept) and @cutoffs.margin is some(margin) and @best is some(best) {
-    every setting, known in @settings {
-      kept.is_listed[setting]
-        == (not known.is_safe()
-          and gain_of(@problem, @goal_metric, @history, best, setting) > margin)
-    }
-  }
-  claim if @shortlist is some(kept) and @cutoffs.margin is some(margin) and @best is some(best) {
-    survey = Survey.new(@problem, @goal_metric, @settings, @history)
-    @stopped_by is not none
-      or has_improvement(survey, best, margin)
-      or kept.is_first_expansion(survey, @shortlisted)
+    kept.is_up_to_date(Survey.new(@problem, @goal_metric, @settings, @history), best, margin)
   }
   claim (@stopped_by is none) == is_consistent(@problem, @history)
   claim if @stopped_by is some(reason) { reason.is_real(@problem, @history) }
@@ -171,16 +151,11 @@ export fn Explorer.observe(edit self, setting: Int, readings: [Int]) fails BadOb
   }
 
   advance_targets(edit @targets, @problem, @settings)
-  if @cutoffs.margin is some(margin) and @best is some(best) {
-    is_listed = worth_reaching(survey, best, margin)
+  if @stopped_by is not none {
+    @shortlist = none
+  } else if @cutoffs.margin is some(margin) and @best is some(best) {
     var kept = @shortlist.take() else Shortlist.new(@settings.size)
-    kept.relist(survey, is_listed)
-
-    // The search is made here because `next` couldn't keep the dead ends that it finds.
-    if @stopped_by is none and not offers_improvement(survey, best, margin) {
-      @shortlisted = kept.search(survey, @targets)
-    }
-
+    kept.update(survey, best, margin, @targets)
     @shortlist = kept
   }
 }

@@ -18,8 +18,10 @@
 //    margin_cost.stet.
 
 import ./chart { Chart, last_rank, may_lead_to, only_in }
+import ./gain { has_improvement, offers_improvement, worth_reaching }
+import ./meaning { gain_of, is_setting }
 import ./survey { Rank, Survey }
-import ./targets { could_reach, first_in_reach, gaps_after, is_next_target, may_reach }
+import ./targets { are_first_targets, could_reach, first_in_reach, gaps_after, may_reach }
 
 // The targets that a margin leaves. One that's dropped can come back when the recommendation moves
 // away from it, so a search of these can't just carry on from where it was.
@@ -30,19 +32,45 @@ pub data Shortlist {
   is_dead_end: List<Bool>,
   // What's still known about a dead end once other targets are listed.
   chart: Chart,
+  finding: Finding,
 }
+
+// What the margin leaves to propose, as of the latest report. This takes no account of a budget.
+pub type Finding =
+  // There's an improvement, which goes before any expansion, so no search was made.
+  | improvement
+  // The setting to try, and the lowest listed target that it could vouch for.
+  | expansion(setting: Int, target: Int)
+  | nothing
 
 pub fn Shortlist.new(count: Size) -> Shortlist {
   Shortlist {
     is_listed: List.filled(count, false),
     is_dead_end: List.filled(count, false),
     chart: Chart.new(count),
+    finding: :nothing,
+  }
+}
+
+// Brings everything up to date after a report. The search is made now, and not when the user asks,
+// because asking changes nothing, and so couldn't keep the dead ends that it found.
+pub fn Shortlist.update(edit self, survey: Survey, best: Int, margin: i128, targets: [Size]) {
+  proved require @is_right(survey) and is_setting(survey.problem, best)
+  proved require are_first_targets(survey.problem, survey.settings, targets)
+
+  claim @is_up_to_date(survey, best, margin)
+
+  @relist(survey, worth_reaching(survey, best, margin))
+  @finding = if offers_improvement(survey, best, margin) {
+    :improvement
+  } else {
+    @search(survey, targets)
   }
 }
 
 // Changes which targets are listed. Outcomes only narrow, so the dead ends stay so, unless one may
 // reach a target that's newly listed.
-pub fn Shortlist.relist(edit self, survey: Survey, take is_listed: List<Bool>) {
+fn Shortlist.relist(edit self, survey: Survey, take is_listed: List<Bool>) {
   proved require @is_right(survey) and is_listed.size == survey.settings.size
 
   claim @is_right(survey) and @is_listed == old is_listed
@@ -59,17 +87,11 @@ pub fn Shortlist.relist(edit self, survey: Survey, take is_listed: List<Bool>) {
   @is_listed = is_listed
 }
 
-// A setting to try, and the lowest listed target that it could vouch for.
-pub data Expansion { setting: Int, target: Int }
-
 // Searches from each setting in order of promise, and marks the dead ends on the way.
-pub fn Shortlist.search(edit self, survey: Survey, targets: [Size]) -> Expansion? {
-  proved require @is_right(survey) and targets.size == survey.settings.size
+fn Shortlist.search(edit self, survey: Survey, targets: [Size]) -> Finding {
+  proved require @is_right(survey) and are_first_targets(survey.problem, survey.settings, targets)
   proved require every setting, known in survey.settings {
-    if known.is_safe() {
-      not @is_listed[setting]
-        and is_next_target(survey.problem, survey.settings, setting, 0, targets[setting])
-    }
+    not (known.is_safe() and @is_listed[setting])
   }
 
   claim @is_right(survey) and @is_listed == old @is_listed
@@ -93,7 +115,7 @@ pub fn Shortlist.search(edit self, survey: Survey, targets: [Size]) -> Expansion
         first_in_reach(survey.problem, survey.settings, @is_listed, gaps, setting, targets[setting])
       if target < survey.settings.size {
         @chart.rule_out_before(@is_listed, rank)
-        return Expansion { setting, target }
+        return :expansion(setting, target)
       }
     }
 
@@ -103,7 +125,7 @@ pub fn Shortlist.search(edit self, survey: Survey, targets: [Size]) -> Expansion
   }
 
   @chart.rule_out_before(@is_listed, last_rank)
-  none
+  :nothing
 }
 
 // Whether the former dead end with this rank can reach one of the listed targets. It's only
@@ -153,6 +175,17 @@ fn Shortlist.candidates(self, survey: Survey, targets: [Size]) -> List<Rank> {
   ranks
 }
 
+// Whether the listed targets and the finding are those for this recommendation and margin.
+pub spec fn Shortlist.is_up_to_date(self, survey: Survey, best: Int, margin: i128) -> Bool {
+  @is_right(survey)
+    and (@finding is :improvement) == has_improvement(survey, best, margin)
+    and (@finding is :improvement or @is_first_expansion(survey, @finding))
+    and every setting, known in survey.settings {
+      gain = gain_of(survey.problem, survey.goal_metric, survey.history, best, setting)
+      @is_listed[setting] == (not known.is_safe() and gain > margin)
+    }
+}
+
 // Whether the chart has every dead end and listed target, and none of the first leads to the
 // second.
 pub spec fn Shortlist.is_right(self, survey: Survey) -> Bool {
@@ -169,14 +202,15 @@ pub spec fn Shortlist.is_right(self, survey: Survey) -> Bool {
 }
 
 // Whether this is the most promising expansion toward a listed target, or there's none.
-pub spec fn Shortlist.is_first_expansion(self, survey: Survey, found: Expansion?) -> Bool {
-  (if found is some(first) { @may_expand(survey, first.setting, first.target) })
+pub spec fn Shortlist.is_first_expansion(self, survey: Survey, found: Finding) -> Bool {
+  found is not :improvement
+    and (if found is :expansion(chosen, aim) { @may_expand(survey, chosen, aim) })
     and every setting in 0..survey.settings.size {
       every target in 0..survey.settings.size {
         if @may_expand(survey, setting, target) {
-          found is some(first)
-            and survey.rank_of(first.setting) <= survey.rank_of(setting)
-            and if setting == first.setting { first.target <= target }
+          found is :expansion(chosen, aim)
+            and survey.rank_of(chosen) <= survey.rank_of(setting)
+            and if setting == chosen { aim <= target }
         }
       }
     }

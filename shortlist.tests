@@ -21,7 +21,7 @@ test "a dead end stays one, unless it can reach a target that's newly listed" {
 
     var shortlist = Shortlist.new(7)
     shortlist.relist(survey, before)
-    expect shortlist.search(survey, targets) is none and shortlist.is_dead_end[3]
+    expect shortlist.search(survey, targets) == :nothing and shortlist.is_dead_end[3]
 
     shortlist.relist(survey, is_listed)
     expect shortlist.is_listed == is_listed and shortlist.is_dead_end[3] == (first == 7)

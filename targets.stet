@@ -108,6 +108,17 @@ pub spec fn may_bring_in(
     and may_reach(problem, settings, setting, target)
 }
 
+// Whether each safe setting has the first target that's in its reach, and the others have 0.
+pub spec fn are_first_targets(problem: Problem, settings: [Knowledge], targets: [Size]) -> Bool {
+  targets.size == settings.size and every setting, known in settings {
+    if known.is_safe() {
+      is_next_target(problem, settings, setting, 0, targets[setting])
+    } else {
+      targets[setting] == 0
+    }
+  }
+}
+
 // Whether a search from start should end at found.
 pub spec fn is_next_target(
   problem: Problem,

@@ -45,7 +45,7 @@ fn Explorer.expansion(self, rules: Rules) -> Proposal? {
         and @survey().rank_of(other).0 == -@best_score(other)
     }
 
-    // There's no improvement, so the search is up to date, and it looked for the right pairs.
+    // There's no improvement, so a search was made, and it looked for the right pairs.
     prove @best is some(best)
       and @cutoffs.margin is some(margin)
       and not has_improvement(@survey(), best, margin)
@@ -56,7 +56,7 @@ fn Explorer.expansion(self, rules: Rules) -> Proposal? {
       }
     }
 
-    Expansion { setting, target } = try @shortlisted
+    :expansion(setting, target) = (try @shortlist).finding else return none
     return @propose(setting, :expand(target))
   }
 
