@@ -14,7 +14,7 @@ import ./contradiction
 import ./cutoffs { Rules }
 import ./distances
 import ./gain { gain_over, has_improvement, is_improvement }
-import ./knowledge { Knowledge, initial_knowledge, is_best }
+import ./knowledge { Knowledge, initial_knowledge, is_best, learn_everywhere }
 import ./meaning {
   ceiling, distance_of, floor, gain_of, gets_nearest, is_consistent, is_first_voucher, is_in_region,
   is_observation, is_on_the_way, is_ruled_out, is_too_high, is_too_low, limit_of,
@@ -25,7 +25,7 @@ import ./problem
 import ./shortlist { Shortlist }
 import ./strides { find_stepping_stone }
 import ./survey { Survey }
-import ./targets { advance_targets, are_first_targets, may_bring_in, may_reach }
+import ./targets { advance_targets, are_first_targets, may_bring_in, reach_only_shrinks }
 
 pub type Problem = problem.Problem
 pub type Goal = problem.Goal
@@ -131,32 +131,19 @@ export fn Explorer.observe(edit self, setting: Int, readings: [Int]) fails BadOb
   }
 
   @history.push(observation)
-  for other in 0..@settings.size { @settings[other].learn(@problem, other, @history) }
+  learn_everywhere(edit @settings, @problem, @history)
+
+  proof reach_only_shrinks(@problem, old @settings, @settings)
+  advance_targets(edit @targets, @problem, @settings)
+
   survey = Survey.new(@problem, @goal_metric, @settings, @history)
   @best = survey.find_best()
 
-  // Learning makes no new targets, so those that were passed stay passed. An importer proves this
-  // function again, without proofs/found, and its search can run out if it has to discover that.
-  prove every from in 0..@settings.size {
-    every to in 0..@settings.size {
-      if may_reach(@problem, @settings, from, to) { may_reach(@problem, old @settings, from, to) }
-    }
-  }
-
-  // Nor does it make a rank earlier, give a trial back or shrink the region.
-  prove every other, known in @settings {
-    (old @history.is_empty() or (old self).survey().rank_of(other) <= survey.rank_of(other))
-      and (old @settings)[other].trials <= known.trials
-      and if (old @settings)[other].is_safe() { known.is_safe() }
-  }
-
-  advance_targets(edit @targets, @problem, @settings)
-  if @stopped_by is not none {
-    @shortlist = none
-  } else if @cutoffs.margin is some(margin) and @best is some(best) {
-    var kept = @shortlist.take() else Shortlist.new(@settings.size)
-    kept.update(survey, best, margin, @targets)
-    @shortlist = kept
+  proof if @shortlist is some(kept) { shortlist.stays_right(kept, (old self).survey(), survey) }
+  @shortlist = if @stopped_by is none and @cutoffs.margin is some(margin) and @best is some(best) {
+    shortlist.revise(@shortlist.take(), survey, best, margin, @targets)
+  } else {
+    none
   }
 }
 

@@ -1,4 +1,4 @@
-import ./knowledge { initial_knowledge }
+import ./knowledge { initial_knowledge, learn_everywhere }
 import ./metric { Limit, Metric }
 import ./problem { Problem }
 import ./tests/samples { heat, row, seen }
@@ -7,7 +7,7 @@ import ./tests/samples { heat, row, seen }
 fn gains(problem: Problem, reading: Int) -> List<i128> {
   history = [seen(0, [reading])]
   var settings = initial_knowledge(problem)
-  for setting in 0..settings.size { settings[setting].learn(problem, setting, history) }
+  learn_everywhere(edit settings, problem, history)
   survey = Survey.new(problem, 0, settings, history)
   List.filled_by(settings.size, setting => gain_over(survey, 0, setting))
 }

@@ -31,6 +31,26 @@ pub fn initial_knowledge(problem: Problem) -> List<Knowledge> {
   settings
 }
 
+// Has every setting take in the last observation of the history.
+pub fn learn_everywhere(edit settings: [Knowledge], problem: Problem, history: [Observation]) {
+  spec earlier = history[..history.size - 1]
+
+  proved require not history.is_empty() and is_observation(problem, history[history.size - 1])
+  proved require covers(problem, settings) and every setting, known in settings {
+    known.has_evidence_of(problem, setting, earlier)
+      and known.has_results_of(problem, setting, earlier)
+  }
+
+  claim every setting, known in settings {
+    known.has_evidence_of(problem, setting, history)
+      and known.has_results_of(problem, setting, history)
+  }
+
+  claim only_narrows(old settings, settings)
+
+  for setting in 0..settings.size { settings[setting].learn(problem, setting, history) }
+}
+
 // Takes in the last observation of the history.
 pub fn Knowledge.learn(edit self, problem: Problem, setting: Int, history: [Observation]) {
   require @trials < history.size
@@ -119,6 +139,20 @@ pub spec fn summarizes(problem: Problem, settings: [Knowledge], history: [Observ
   covers(problem, settings)
     and (every seen in history { is_observation(problem, seen) })
     and every setting, known in settings { known.has_results_of(problem, setting, history) }
+}
+
+// Whether no setting has left the region, got a trial back or had its outcomes widen.
+pub spec fn only_narrows(before: [Knowledge], after: [Knowledge]) -> Bool {
+  before.size == after.size and every setting, known in after {
+    earlier = before[setting]
+    (if earlier.is_safe() { known.is_safe() })
+      and earlier.trials <= known.trials
+      and earlier.outcomes.size == known.outcomes.size
+      and every metric, outcomes in known.outcomes {
+        earlier.outcomes[metric].low <= outcomes.low
+          and outcomes.high <= earlier.outcomes[metric].high
+      }
+  }
 }
 
 // Whether this rightly says why the setting is safe, or that nothing shows it to be.

@@ -19,9 +19,12 @@
 
 import ./chart { Chart, last_rank, may_lead_to, only_in }
 import ./gain { has_improvement, offers_improvement, worth_reaching }
+import ./knowledge { only_narrows }
 import ./meaning { gain_of, is_setting }
 import ./survey { Rank, Survey }
-import ./targets { are_first_targets, could_reach, first_in_reach, gaps_after, may_reach }
+import ./targets {
+  are_first_targets, could_reach, first_in_reach, gaps_after, may_reach, reach_only_shrinks,
+}
 
 // The targets that a margin leaves. One that's dropped can come back when the recommendation moves
 // away from it, so a search of these can't just carry on from where it was.
@@ -43,7 +46,7 @@ pub type Finding =
   | expansion(setting: Int, target: Int)
   | nothing
 
-pub fn Shortlist.new(count: Size) -> Shortlist {
+fn Shortlist.new(count: Size) -> Shortlist {
   Shortlist {
     is_listed: List.filled(count, false),
     is_dead_end: List.filled(count, false),
@@ -52,20 +55,30 @@ pub fn Shortlist.new(count: Size) -> Shortlist {
   }
 }
 
-// Brings everything up to date after a report. The search is made now, and not when the user asks,
-// because asking changes nothing, and so couldn't keep the dead ends that it found.
-pub fn Shortlist.update(edit self, survey: Survey, best: Int, margin: i128, targets: [Size]) {
-  proved require @is_right(survey) and is_setting(survey.problem, best)
+// The shortlist after a report, given any that was kept from the one before. The search is made
+// now, because asking changes nothing, and so couldn't keep the dead ends that it found.
+pub fn revise(
+  take kept: Shortlist?,
+  survey: Survey,
+  best: Int,
+  margin: i128,
+  targets: [Size],
+) -> Shortlist {
+  proved require if kept is some(earlier) { earlier.is_right(survey) }
+  proved require is_setting(survey.problem, best)
   proved require are_first_targets(survey.problem, survey.settings, targets)
 
-  claim @is_up_to_date(survey, best, margin)
+  claim result.is_up_to_date(survey, best, margin)
 
-  @relist(survey, worth_reaching(survey, best, margin))
-  @finding = if offers_improvement(survey, best, margin) {
+  var shortlist = kept else Shortlist.new(survey.settings.size)
+  shortlist.relist(survey, worth_reaching(survey, best, margin))
+  shortlist.finding = if offers_improvement(survey, best, margin) {
     :improvement
   } else {
-    @search(survey, targets)
+    shortlist.search(survey, targets)
   }
+
+  shortlist
 }
 
 // Changes which targets are listed. Outcomes only narrow, so the dead ends stay so, unless one may
@@ -218,4 +231,17 @@ pub spec fn Shortlist.is_first_expansion(self, survey: Survey, found: Finding) -
 
 pub spec fn Shortlist.may_expand(self, survey: Survey, setting: Int, target: Int) -> Bool {
   @is_listed.get(target) == true and may_lead_to(survey, setting, target)
+}
+
+// What a shortlist has ruled out stays ruled out, whatever is observed.
+pub proof fn stays_right(shortlist: Shortlist, before: Survey, after: Survey) {
+  require before.problem == after.problem and before.goal_metric == after.goal_metric
+  require shortlist.is_right(before) and only_narrows(before.settings, after.settings)
+
+  claim shortlist.is_right(after)
+
+  reach_only_shrinks(after.problem, before.settings, after.settings)
+  prove every setting in 0..after.settings.size {
+    before.rank_of(setting) <= after.rank_of(setting)
+  }
 }

@@ -1,4 +1,4 @@
-import ./knowledge { initial_knowledge }
+import ./knowledge { initial_knowledge, learn_everywhere }
 import ./problem { Problem }
 import ./targets { advance_targets }
 import ./tests/samples { heat, row, seen }
@@ -8,7 +8,7 @@ test "a dead end stays one, unless it can reach a target that's newly listed" {
   problem = Problem { ..row(7, [heat]), known_safe: [3] }
   history = [seen(0, [110])]
   var settings = initial_knowledge(problem)
-  for setting in 0..7 { settings[setting].learn(problem, setting, history) }
+  learn_everywhere(edit settings, problem, history)
   survey = Survey.new(problem, 0, settings, history)
   var targets = List.filled(7, Size(0))
   advance_targets(edit targets, problem, settings)

@@ -2,7 +2,7 @@
 // settings. A target is a setting outside the region, and it's in reach of a safe setting if a
 // trial there could vouch for it. shortlist.stet says how a margin builds on this.
 
-import ./knowledge { Knowledge, covers }
+import ./knowledge { Knowledge, covers, only_narrows }
 import ./meaning { distance_of }
 import ./problem { Problem }
 
@@ -129,4 +129,16 @@ pub spec fn is_next_target(
 ) -> Bool {
   (found == settings.size or may_bring_in(problem, settings, setting, found))
     and every passed in start..found { not may_bring_in(problem, settings, setting, passed) }
+}
+
+// Learning brings no target into reach, so those that were passed stay passed. An importer proves
+// `observe` again, without proofs/found, and its search can run out if it has to discover that.
+pub proof fn reach_only_shrinks(problem: Problem, before: [Knowledge], after: [Knowledge]) {
+  require only_narrows(before, after)
+
+  claim every from in 0..after.size {
+    every to in 0..after.size {
+      if may_reach(problem, after, from, to) { may_reach(problem, before, from, to) }
+    }
+  }
 }
