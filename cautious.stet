@@ -13,7 +13,7 @@ part explorer/answers, explorer/choice, explorer/outlook, explorer/terms
 import ./contradiction
 import ./cutoffs { Rules }
 import ./distances
-import ./gain { gain_over, has_improvement, is_improvement }
+import ./gain { gain_over, is_improvement }
 import ./knowledge { Knowledge, initial_knowledge, is_best, learn_everywhere }
 import ./meaning {
   ceiling, distance_of, floor, gain_of, gets_nearest, is_consistent, is_first_voucher, is_in_region,

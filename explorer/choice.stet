@@ -11,7 +11,8 @@ fn Explorer.proposal(self, best: Recommendation, rules: Rules) -> Proposal? {
     none => @has_no_trial(best.setting, rules)
   }
 
-  @improvement(best, rules) else @expansion(rules)
+  if @improvement(best, rules) is some(proposal) { return proposal }
+  if @margin(rules) is none { @expansion(rules) } else { @shortlisted_expansion(rules) }
 }
 
 fn Explorer.improvement(self, best: Recommendation, rules: Rules) -> Proposal? {
@@ -29,45 +30,28 @@ fn Explorer.improvement(self, best: Recommendation, rules: Rules) -> Proposal? {
   @propose(setting, :improve)
 }
 
+// With no margin, any target will do, so each setting aims at its first.
 fn Explorer.expansion(self, rules: Rules) -> Proposal? {
-  proved require @stopped_by is none
+  proved require @stopped_by is none and @best is not none and @margin_under(rules) is none
+
+  claim @is_next_expansion(result, rules)
+
+  proof targets_match_the_history(self, rules)
+  setting = try @most_promising(@expanders(rules))
+  @propose(setting, :expand(@targets[setting]))
+}
+
+// With a margin, the shortlist was searched at the latest report, as if there were no budget.
+fn Explorer.shortlisted_expansion(self, rules: Rules) -> Proposal? {
+  proved require @stopped_by is none and @margin_under(rules) is not none
   proved require @best is some(best) and @has_no_improvement_under(best, rules)
 
   claim @is_next_expansion(result, rules)
 
-  if rules.has_margin and @cutoffs.margin is not none {
-    // The search took no account of the budget.
-    if @is_held_by_budget(rules) { return none }
-
-    // The summaries say the same as the history about what may be tried, and in what order.
-    prove every other, known in @settings {
-      known.is_available(@problem) == @may_try_under(other, :no_budget)
-        and @survey().rank_of(other).0 == -@best_score(other)
-    }
-
-    // There's no improvement, so a search was made, and it looked for the right pairs.
-    prove @best is some(best)
-      and @cutoffs.margin is some(margin)
-      and not has_improvement(@survey(), best, margin)
-    prove every from in 0..@settings.size {
-      every to in 0..@settings.size {
-        (@shortlist is some(kept) and kept.may_expand(@survey(), from, to))
-          == (@may_try_under(from, :no_budget) and @may_aim_at(from, to, rules))
-      }
-    }
-
-    :expansion(setting, target) = (try @shortlist).finding else return none
-    return @propose(setting, :expand(target))
-  }
-
-  prove every from in 0..@settings.size {
-    every to in 0..@settings.size {
-      may_bring_in(@problem, @settings, from, to) == @may_aim_at(from, to, rules)
-    }
-  }
-
-  setting = try @most_promising(@expanders(rules))
-  @propose(setting, :expand(@targets[setting]))
+  if @is_held_by_budget(rules) { return none }
+  proof shortlist_matches_the_history(self, rules)
+  :expansion(setting, target) = (try @shortlist).finding else return none
+  @propose(setting, :expand(target))
 }
 
 fn Explorer.propose(self, setting: Int, purpose: Purpose) -> Proposal {
@@ -111,6 +95,10 @@ fn Explorer.expanders(self, rules: Rules) -> List<Int> {
   @available(rules).filter(setting => @targets[setting] < @settings.size)
 }
 
+fn Explorer.margin(self, rules: Rules) -> i128? {
+  if rules.has_margin { @cutoffs.margin } else { none }
+}
+
 // A budget only counts once there's a recommendation, and a stepping stone may come before that.
 fn Explorer.is_held_by_budget(self, rules: Rules) -> Bool {
   rules.has_budget and @best is not none and @trials_left() == 0
@@ -132,7 +120,7 @@ fn Explorer.improvements(self, best: Recommendation, rules: Rules) -> List<Int> 
 
   if @is_held_by_budget(rules) { return [] }
   survey = @survey()
-  margin = if rules.has_margin { @cutoffs.margin else 0 } else { 0 }
+  margin = @margin(rules) else 0
   var found = List<Int>()
   for setting in 0..@settings.size {
     invariant every other: Int {
@@ -163,4 +151,38 @@ fn Explorer.move_toward(self, take wanted: Proposal, stride: Int) -> Move {
     else return :jump(wanted)
   evidence = @evidence(setting) else panic("only safe settings are candidates")
   :stepping_stone(SteppingStone { setting, evidence, heading_for: wanted })
+}
+
+// The searches read summaries, and the claims are about the history. These say that the two agree.
+
+proof fn targets_match_the_history(explorer: Explorer, rules: Rules) {
+  require explorer.margin_under(rules) is none
+
+  claim every from in 0..explorer.settings.size {
+    every to in 0..explorer.settings.size {
+      may_bring_in(explorer.problem, explorer.settings, from, to)
+        == explorer.may_aim_at(from, to, rules)
+    }
+  }
+}
+
+proof fn shortlist_matches_the_history(explorer: Explorer, rules: Rules) {
+  require explorer.stopped_by is none and explorer.best is not none
+  require explorer.margin_under(rules) is not none
+
+  spec survey = explorer.survey()
+
+  // They agree about what may be tried, and in what order.
+  claim every setting, known in explorer.settings {
+    known.is_available(explorer.problem) == explorer.may_try_under(setting, :no_budget)
+      and survey.rank_of(setting).0 == -explorer.best_score(setting)
+  }
+
+  // So the search looked for the right pairs.
+  claim every from in 0..explorer.settings.size {
+    every to in 0..explorer.settings.size {
+      (explorer.shortlist is some(kept) and kept.may_expand(survey, from, to))
+        == (explorer.may_try_under(from, :no_budget) and explorer.may_aim_at(from, to, rules))
+    }
+  }
 }
