@@ -42,15 +42,17 @@ pub fn Chart.add_targets(edit self, survey: Survey, is_listed: [Bool]) {
   }
 
   added = only_in(is_listed, @has_target)
-  for dead_end in 0..survey.settings.size {
-    invariant @is_right(survey)
-    invariant every done in 0..dead_end {
-      every target in added {
-        if @has_dead_end[done] { @allows_for(survey, done, target) }
+  if not added.is_empty() {
+    for dead_end in 0..survey.settings.size {
+      invariant @is_right(survey)
+      invariant every done in 0..dead_end {
+        every target in added {
+          if @has_dead_end[done] { @allows_for(survey, done, target) }
+        }
       }
-    }
 
-    if @has_dead_end[dead_end] { @compare(survey, dead_end, added) }
+      if @has_dead_end[dead_end] { @compare(survey, dead_end, added) }
+    }
   }
 
   for target in added {

@@ -11,8 +11,8 @@ pub fn gain_over(survey: Survey, best: Int, setting: Int) -> i128 {
   claim result == gain_of(survey.problem, survey.goal_metric, survey.history, best, setting)
 
   (problem, metric) = (survey.problem, survey.problem.metrics[survey.goal_metric])
-  hoped = problem.goal.scores(metric.limit.narrow(survey.outcomes(setting))).high
-  feared = problem.goal.scores(metric.limit.narrow(survey.outcomes(best))).low
+  hoped = problem.goal.best_score(metric.limit.narrow(survey.outcomes(setting)))
+  feared = problem.goal.worst_score(metric.limit.narrow(survey.outcomes(best)))
   if hoped <= feared { return 0 }
   min(hoped - feared, metric.max_change(problem.distances.between(best, setting)))
 }

@@ -21,12 +21,21 @@ pub data Problem {
 pub type Goal = maximize(Text) | minimize(Text)
 
 // A score is an outcome that's signed so that more is better, whichever way the goal goes.
-internal fn Goal.scores(self, outcomes: Interval) -> Interval {
-  proved require outcomes.low > i128.min_value() and outcomes.high > i128.min_value()
+internal fn Goal.best_score(self, outcomes: Interval) -> i128 {
+  proved require outcomes.low > i128.min_value()
 
   match self {
-    :maximize(_) => outcomes
-    :minimize(_) => Interval { low: -outcomes.high, high: -outcomes.low }
+    :maximize(_) => outcomes.high
+    :minimize(_) => -outcomes.low
+  }
+}
+
+internal fn Goal.worst_score(self, outcomes: Interval) -> i128 {
+  proved require outcomes.high > i128.min_value()
+
+  match self {
+    :maximize(_) => outcomes.low
+    :minimize(_) => -outcomes.high
   }
 }
 

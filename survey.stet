@@ -45,19 +45,15 @@ pub fn Survey.outcomes(self, setting: Int) -> Interval {
 pub fn Survey.find_best(self) -> Size? {
   claim is_best(@problem, @goal_metric, @settings, result)
 
-  goal = @problem.goal
-  var best: Size? = none
+  var best: Size? = none, to_beat: i128 = 0
   for setting, known in @settings {
     // This is the best of the settings that have been looked at.
     invariant is_best(@problem, @goal_metric, @settings[..setting], best)
+    invariant if best is some(leader) { to_beat == @problem.goal.worst_score(@outcomes(leader)) }
 
     if known.trials == 0 or not known.is_safe() { continue }
-    if best is some(leader)
-        and goal.scores(@outcomes(setting)).low <= goal.scores(@outcomes(leader)).low {
-      continue
-    }
-
-    best = setting
+    score = @problem.goal.worst_score(@outcomes(setting))
+    if best is none or score > to_beat { (best, to_beat) = (setting, score) }
   }
 
   best
@@ -72,7 +68,7 @@ pub fn Survey.rank(self, setting: Int) -> Rank {
 
   claim result == @rank_of(setting)
 
-  (-@problem.goal.scores(@outcomes(setting)).high, setting)
+  (-@problem.goal.best_score(@outcomes(setting)), setting)
 }
 
 pub spec fn Survey.rank_of(self, setting: Int) -> Rank {
