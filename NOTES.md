@@ -30,16 +30,32 @@ These hold with any margin, budget or stride.
 ## Other rules
 These are the ones that neither SPEC.md nor README.md gives.
 
+- A problem and its cutoffs are accepted exactly when all of these hold. A fault in the problem is
+  reported first, then one in the margin, and then one in the budget.
+  - A matrix is square and symmetric, is 0 from a setting to itself, is never negative, and obeys the
+    triangle inequality. Points all have the same axes, and the distance across the box that holds
+    them fits in 64 bits.
+  - There's at least one declared setting, and each one exists.
+  - Each metric has a name of its own, a limit that allows some outcome, and a noise and slope of 0 or
+    more. The goal names one of them.
+  - `trials_per_setting` and any budget are 1 or more, and any margin is 0 or more.
+- An observation is accepted exactly when its setting exists and it has one reading for each metric.
+  A stride is accepted exactly when it's 1 or more, even after the finish or a stop.
 - A limit is on the true outcome, and includes its ends. A reading may pass it by up to the noise.
 - One observation has to vouch for every limit of a setting. Two can't do so together, even where
   that leaves out a setting that's surely safe.
+- Until a safe setting has been tried, the first of `known_safe` is proposed, as an improvement. After
+  that, improvements come before expansions, and within each, the best best case goes first. Ties go to
+  the lowest setting, and a target is the lowest that the trial may add and any margin allows.
 - The best and worst cases that put settings in order come from the readings alone, and may be past
   a limit.
 - A tie for the recommendation goes to the lowest setting, and not to the better best case.
-- The first trial, of the first of `known_safe`, is called an improvement.
 - A declared setting's evidence is its declaration, even once an observation vouches for it.
-- Where several declarations or metrics conflict, a contradiction names the first in the problem's
-  order.
+- A contradiction pairs the first observation that caused one with the oldest that it conflicts with,
+  or else with a declaration. Where several declarations or metrics conflict, it names the first in the
+  problem's order.
+- A setting's gain is the smaller of the goal's slope times its distance from the recommendation, and
+  how far its best case beats the recommendation's worst case, taking neither beyond the goal's own
+  limit. It's never below 0. Gains and margins are exact 128-bit integers.
 - A target that a margin passed over counts again if the recommendation moves away from it.
-- A fault in the problem is reported first, then one in the margin, and then one in the budget.
 - An outlook's gains count settings that have no trials left.

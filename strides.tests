@@ -1,3 +1,5 @@
+// The choice of a stepping stone. tests/striding.tests tries whole explorations with a stride.
+
 const line = Distances.points([[0], [10], [20], [30], [40]])
 
 test "a stepping stone goes as far as the stride allows, in either direction" {

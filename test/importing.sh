@@ -10,22 +10,21 @@ stet new "$scratch/program" tool empty
 cd "$scratch/program"
 stet add "$package" local/cautious
 
-# README.md's examples can be released, and print what it says.
-example() {
-  awk -v wanted="$1" '/^```/ { inside = /stet/ && ++count == wanted; next } inside' "$package/README.md"
-}
-
-example 1 > src/main.stet
+# README.md's example can be released, and prints what it says.
+awk '/^```/ { inside = /stet/; next } inside' "$package/README.md" > src/main.stet
 stet release
 test "$(out/main)" = "use 30"
 
-example 2 > src/main.stet
+# So can the demos that it points to.
+copy_demo() { sed 's#^import cautious#import local/cautious#' "$package/demo/$1.stet" > src/main.stet; }
+
+copy_demo cutoffs
 stet release
 test "$(out/main)" = "at most 41 to gain
 you could still try 30"
 
 # To save time, this one is only run. The next program's release covers asking with a stride.
-example 3 > src/main.stet
+copy_demo strides
 test "$(stet run)" = "try 0
 try 10 on the way to 20
 try 20

@@ -1,6 +1,6 @@
 // Runs the checks of speed that need an optimized build and a real clock. They run one at a time,
-// so that they don't slow each other down. The .tests files in speed/ count steps instead, and
-// `stet test` runs those.
+// so that they don't slow each other down. The .tests files in speed/ rely on a test's own limits
+// instead, and `stet test` runs those.
 
 import ./speed/exploring
 import ./speed/history

@@ -1,4 +1,4 @@
-// Worked examples of asking with a stride.
+// Worked examples of asking with a stride. The choice of a stone is tried alone in strides.tests.
 
 import cautious { BadStride, Cutoffs, Explorer, Metric, Move, Problem, SteppingStone }
 import ./samples { finishes_with, heat_at, heater, improvement, seen, setting_to_try, state, tens }
