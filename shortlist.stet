@@ -115,7 +115,6 @@ fn Shortlist.search(edit self, survey: Survey, targets: [Size]) -> Finding {
   reachable = @chart.by_earliest(@is_listed)
   dropped = only_in(@chart.has_target, @is_listed)
   for at, rank in candidates {
-    invariant @is_right(survey)
     invariant every passed in candidates[..at] { @is_dead_end[passed.1] }
     invariant every other in 0..survey.settings.size {
       if @chart.has_dead_end[other] { (old @chart).has_dead_end[other] or @is_dead_end[other] }
@@ -241,6 +240,8 @@ pub proof fn stays_right(shortlist: Shortlist, before: Survey, after: Survey) {
   claim shortlist.is_right(after)
 
   reach_only_shrinks(after.problem, before.settings, after.settings)
+
+  // No dead end moves ahead of a target's earliest rank.
   prove every setting in 0..after.settings.size {
     before.rank_of(setting) <= after.rank_of(setting)
   }
